@@ -1,0 +1,46 @@
+fn label_of(line: Str) -> Label { (parse(line).node else panic("the line has a goat")).label }
+
+test "a line has its bars, its corner and its goat" {
+  label = Label { tag: "MN-101", name: "Их Хар" }
+  expect parse(" |  |  /-- MN-101 Их  Хар")
+    == Row { bars: Set.of([1, 4]), node: Node { column: 7, role: :father, label } }
+  expect parse("│\u{a0}└─MN-101 Их Хар")
+    == Row { bars: Set.of([0]), node: Node { column: 2, role: :mother, label } }
+  expect parse("  MN-101\tИх Хар ")
+    == Row { bars: Set(), node: Node { column: 2, role: none, label } }
+  expect parse("  |   ") == Row { bars: Set.of([2]), node: none }
+}
+
+test "a fork after the label isn't part of it" {
+  fork = each(" --+", " -|", " ──┤", "┤", "─┐ ", " ┘")
+  expect label_of("A1{fork}") == Label { tag: "A1" }
+  expect label_of("A1 Bor{fork}") == Label { tag: "A1", name: "Bor" }
+}
+
+test "a goat can continue in another chart" {
+  arrow = each("-> 2", "->2", "--> chart 2", "→ Chart 2")
+  expect label_of("/-- A1 Bor {arrow}") == Label { tag: "A1", name: "Bor", continuation: "2" }
+  expect label_of("/-- {arrow}") == Label { continuation: "2" }
+}
+
+expect label_of("\\-- ?").is_unknown()
+expect label_of("\\-- ? bought in 2019").is_unknown()
+
+expect ["17", "УБ-0042", "2024/17", "a.1_b"].all(tag => is_tag(tag))
+expect ["", "Khar", "unknown", "A1?", "A1,", "-1", "[A1]"].all(word => not is_tag(word))
+
+expect parse("\t/-- A1") fails :tab_in_drawing
+expect parse("A1 \u{1b}[2J") fails :control_character
+expect parse("  +-- A1") fails :unknown_corner
+expect parse("  ├── A1") fails :unknown_corner
+expect parse("  /--") fails :no_goat
+expect parse("  /-- Khar A1") fails :bad_tag("Khar")
+expect parse("A1 ---- A2") fails :drawing_in_name
+expect parse("A1 ─┬─ A2") fails :drawing_in_name
+expect parse("/-- A1 Bor > 2") fails :drawing_in_name
+expect parse("/-- A1 ->") fails :no_chart_name
+expect parse("/-- ? -> 2") fails :unknown_goat_continues
+
+test "any text is read or refused, without a panic" (line: Text) {
+  _ = parse(line) catch _ { return }
+}
