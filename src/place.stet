@@ -1,0 +1,22 @@
+// Where something is drawn, and what's wrong there.
+
+pub data Place { file: Text, line: Int }
+
+pub Place is Shown {
+  fn text(self) -> Text { "{@file}:{@line}" }
+}
+
+pub data Problem { place: Place, message: Text }
+
+pub Problem is Shown {
+  fn text(self) -> Text { "{@place}: {@message}" }
+}
+
+// The failure for charts that can't be used.
+pub data Refused { problems: List<Problem> }
+
+pub fn refuse_if_any(problems: [Problem]) {
+  claim succeeds == problems.is_empty()
+
+  if not problems.is_empty() { fail Refused { problems } }
+}
