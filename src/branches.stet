@@ -1,5 +1,5 @@
 // Follows the branches of one drawing, to find whose parent each goat is.
-import ./place { Place, Problem }
+import ./problems { Place, Problem }
 import ./row { Label, Node, Role, Row }
 
 pub data Line { place: Place, row: Row }

@@ -20,3 +20,7 @@ pub fn refuse_if_any(problems: [Problem]) {
 
   if not problems.is_empty() { fail Refused { problems } }
 }
+
+pub fn refuse(place: Place, message: Str) -> never {
+  fail Refused { problems: [Problem { place, message }] }
+}
