@@ -1,9 +1,10 @@
 // Where something is drawn, and what's wrong there.
+import printf
 
 pub data Place { file: Text, line: Int }
 
 pub Place is Shown {
-  fn text(self) -> Text { "{@file}:{@line}" }
+  fn text(self) -> Text { "{printf.replace_control_chars(@file)}:{@line}" }
 }
 
 pub data Problem { place: Place, message: Text }
