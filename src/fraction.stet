@@ -1,0 +1,107 @@
+// Exact chances. Inheritance only ever halves a chance, so every denominator is a power of two.
+import big { Nat, power }
+
+// A fraction as it's written on paper, for claims.
+pub spec data Ratio { top: Int, bottom: Int }
+
+pub spec fn is_same(a: Ratio, b: Ratio) -> Bool {
+  a.bottom > 0 and b.bottom > 0 and a.top * b.bottom == b.top * a.bottom
+}
+
+// (a + b) / 2
+pub spec fn mean(a: Ratio, b: Ratio) -> Ratio {
+  Ratio { top: a.top * b.bottom + b.top * a.bottom, bottom: 2 * a.bottom * b.bottom }
+}
+
+// numerator / 2^halvings
+pub type Fraction { pub readonly numerator: Nat, pub readonly halvings: Size }
+  // It's in lowest terms.
+  claim @halvings == 0 or @numerator.value() % 2 == 1
+
+pub spec fn Fraction.value(self) -> Ratio {
+  Ratio { top: @numerator.value(), bottom: power(2, @halvings) }
+}
+
+pub fn Fraction.whole(number: u64) -> Fraction {
+  claim result.value() == Ratio { top: number, bottom: 1 }
+
+  Fraction { numerator: Nat.from_u64(number), halvings: 0 }
+}
+
+fn lowest_terms(numerator: Nat, halvings: Size) -> Fraction {
+  claim is_same(result.value(), Ratio { top: numerator.value(), bottom: power(2, halvings) })
+
+  var top = copy numerator, left = halvings
+  while left > 0 and not top.is_odd() {
+    invariant top.value() * power(2, halvings) == numerator.value() * power(2, left)
+
+    top = top.shr(1)
+    left -= 1
+  }
+
+  Fraction { numerator: top, halvings: left }
+}
+
+pub fn Fraction.mean(self, other: Fraction) -> Fraction {
+  claim is_same(result.value(), mean(@value(), other.value()))
+
+  halvings = max(@halvings, other.halvings)
+  sum = @numerator.shl(halvings - @halvings).add(other.numerator.shl(halvings - other.halvings))
+  reduced = lowest_terms(sum, halvings + 1)
+
+  spec unreduced = Ratio { top: sum.value(), bottom: power(2, halvings + 1) }
+  prove is_same(unreduced, mean(@value(), other.value())) by {
+    big.exponents_add(2, halvings - @halvings, @halvings)
+    big.exponents_add(2, halvings - other.halvings, other.halvings)
+    mean_over_common_bottom(
+      @value(),
+      other.value(),
+      power(2, halvings - @halvings),
+      power(2, halvings - other.halvings),
+      unreduced,
+    )
+  }
+
+  proof same_is_transitive(reduced.value(), unreduced, mean(@value(), other.value()))
+  reduced
+}
+
+proof fn mean_over_common_bottom(a: Ratio, b: Ratio, a_scale: Int, b_scale: Int, total: Ratio) {
+  require a.bottom > 0, b.bottom > 0, total.bottom > 0
+  require total.bottom == 2 * a_scale * a.bottom, total.bottom == 2 * b_scale * b.bottom
+  require total.top == a.top * a_scale + b.top * b_scale
+  claim is_same(total, mean(a, b))
+}
+
+pub proof fn same_is_transitive(a: Ratio, b: Ratio, c: Ratio) {
+  require is_same(a, b), is_same(b, c)
+  claim is_same(a, c)
+}
+
+pub proof fn same_ratios_have_the_same_mean(a: Ratio, b: Ratio, x: Ratio, y: Ratio) {
+  require is_same(a, x), is_same(b, y)
+  claim is_same(mean(a, b), mean(x, y))
+}
+
+pub Fraction is Shown {
+  fn text(self) -> Text {
+    if @halvings == 0 { return @numerator.decimal() }
+    "{@numerator.decimal()}/{Nat.from_u64(1).shl(@halvings).decimal()}"
+  }
+}
+
+// Writes a chance as a percentage with up to two places, and says so if it had to be rounded. Only
+// an exact 0 or 1 is ever written as 0% or 100%.
+pub fn Fraction.percentage(self) -> Text {
+  scaled = @numerator.mul(Nat.from_u64(10_000))
+  halves = scaled.shl(1).shr(@halvings).to_u64() else panic("a chance is at most 1")
+  hundredths = Int(halves + 1) / 2
+  digits = "{hundredths / 100}.{(hundredths % 100).zero_pad(2)}"
+  if scaled.low_bits(@halvings).is_zero() { return "{digits.without_trailing_zeros()}%" }
+
+  match hundredths {
+    0 => "less than 0.01%"
+    10_000 => "more than 99.99%"
+    else => "about {digits}%"
+  }
+}
