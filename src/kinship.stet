@@ -1,0 +1,139 @@
+// The inbreeding coefficient of a kid, which is the kinship of its parents.
+import ./fraction { Fraction, Ratio, is_same, mean }
+import ./merge { Id }
+import ./pedigree { Pedigree }
+
+// The chance that a gene picked from `a` and one picked from `b` are copies of one ancestral gene.
+// This is the textbook definition, which only claims use.
+pub spec fn kinship(family: Pedigree, a: Id?, b: Id?) -> Ratio {
+  decreases generation_of(family, a) + generation_of(family, b)
+  claim 0 <= result.top < result.bottom
+
+  // An unknown parent is related to nobody.
+  (some(x), some(y)) = (a, b) else return Ratio { top: 0, bottom: 1 }
+  if x >= family.goats.size or y >= family.goats.size { return Ratio { top: 0, bottom: 1 } }
+
+  // Two picks from one goat are the same gene half of the time, and else one from each parent.
+  if x == y {
+    of_parents = kinship(family, family.goats[x].father, family.goats[x].mother)
+    return mean(Ratio { top: 1, bottom: 1 }, of_parents)
+  }
+
+  // The later goat isn't an ancestor of the other, and its gene is as likely to be either parent's.
+  (later, other) = if (family.generations[x], x) > (family.generations[y], y) {
+    (x, y)
+  } else {
+    (y, x)
+  }
+
+  mean(
+    kinship(family, family.goats[later].father, other),
+    kinship(family, family.goats[later].mother, other),
+  )
+}
+
+spec fn generation_of(family: Pedigree, goat: Id?) -> Int {
+  claim result >= 0
+
+  if goat is some(id) and id < family.goats.size { family.generations[id] } else { 0 }
+}
+
+// Two goats, in one order only, so that their kinship is worked out just once.
+data Pair { later: Id, other: Id }
+
+// A number that a kinship is worked out from.
+type Term = zero | one | kinship_of(Pair)
+
+spec fn Term.value(self, family: Pedigree) -> Ratio {
+  match self {
+    :zero => Ratio { top: 0, bottom: 1 }
+    :one => Ratio { top: 1, bottom: 1 }
+    :kinship_of(pair) => kinship(family, pair.later, pair.other)
+  }
+}
+
+spec fn Pair.is_ordered(self, family: Pedigree) -> Bool {
+  @later < family.goats.size
+    and @other < family.goats.size
+    and (family.generations[@later], @later) >= (family.generations[@other], @other)
+}
+
+fn term_for(family: Pedigree, a: Id?, b: Id?) -> Term {
+  claim result.value(family) == kinship(family, a, b)
+  claim if result is :kinship_of(pair) { pair.is_ordered(family) }
+
+  (some(x), some(y)) = (a, b) else return :zero
+  is_x_later = (family.generations[x], x) > (family.generations[y], y)
+  :kinship_of(if is_x_later { Pair { later: x, other: y } } else { Pair { later: y, other: x } })
+}
+
+// Returns the two terms whose mean is the pair's kinship.
+fn Pair.terms(self, family: Pedigree) -> (Term, Term) {
+  proved require @is_ordered(family)
+  claim mean(result.0.value(family), result.1.value(family)) == kinship(family, @later, @other)
+  claim if result.0 is :kinship_of(pair) { pair.is_ordered(family) }
+  claim if result.1 is :kinship_of(pair) { pair.is_ordered(family) }
+
+  goat = family.goats[@later]
+  if @later == @other { return (:one, term_for(family, goat.father, goat.mother)) }
+  (term_for(family, goat.father, @other), term_for(family, goat.mother, @other))
+}
+
+type Lookup = found(Fraction) | missing(Pair)
+
+fn Term.look_up(self, known: Map<Pair, Fraction>) -> Lookup {
+  match self {
+    :zero => :found(Fraction.whole(0))
+    :one => :found(Fraction.whole(1))
+    :kinship_of(pair) => if known.get(pair) is some(value) { :found(value) } else { :missing(pair) }
+  }
+}
+
+// Follows the definition, but remembers each pair's kinship, since the lines of descent between two
+// goats can double with every generation. It keeps its own stack, as the charts decide the depth.
+pub fn inbreeding(family: Pedigree, father: Id, mother: Id) -> Fraction {
+  claim is_same(result.value(), kinship(family, father, mother))
+
+  goal = term_for(family, father, mother)
+  var known = Map<Pair, Fraction>(), waiting = List<Pair>()
+  loop {
+    invariant every pair, value in known {
+      is_same(value.value(), kinship(family, pair.later, pair.other))
+    }
+
+    invariant every pair in waiting { pair.is_ordered(family) }
+
+    pair = waiting.last() else {
+      match goal.look_up(known) {
+        :found(value) => return value
+        :missing(first) => waiting.push(first)
+      }
+
+      continue
+    }
+
+    (left, right) = pair.terms(family)
+    match (left.look_up(known), right.look_up(known)) {
+      (:missing(needed), _) | (_, :missing(needed)) => waiting.push(needed)
+      (:found(a), :found(b)) => {
+        value = a.mean(b)
+        prove is_same(value.value(), kinship(family, pair.later, pair.other)) by {
+          fraction.same_ratios_have_the_same_mean(
+            a.value(),
+            b.value(),
+            left.value(family),
+            right.value(family),
+          )
+          fraction.same_is_transitive(
+            value.value(),
+            mean(a.value(), b.value()),
+            mean(left.value(family), right.value(family)),
+          )
+        }
+
+        known[pair] = value
+        _ = waiting.pop()
+      }
+    }
+  }
+}
