@@ -1,18 +1,21 @@
 // The command: it reads the chart files, and prints a report or the reasons for refusing them.
 import cli
 import io
+import system
 import ./herd { Herd }
+import ./mating { BadPair }
 import ./problems { Refused }
 import ./records { ChartFile }
 import ./report
 
 const exit_refused: u8 = 1
-const exit_unreadable: u8 = 2
+const exit_usage: u8 = 2
 const exit_output_lost: u8 = 3
 
-// Merges goats' ancestry charts by ear tag.
+// Merges goats' ancestry charts by ear tag, and works out how closely a pair is related.
 type Command =
   | check(files: Files)  // check that the charts agree, and list the merged goats
+  | pair(buck: Text, doe: Text, files: Files)  // assess a breeding pair, given by their tags
 
 type Files = List<cli.File> where it.size > 0
 
@@ -30,6 +33,10 @@ fn read_herd(files: Files) -> Herd {
 fn run(command: Command) -> Text {
   match command {
     :check(files) => report.merged_goats(read_herd(files))
+    :pair(buck, doe, files) => {
+      goats = read_herd(files)
+      report.assessment(goats, mating.assess_tags(goats, buck, doe))
+    }
   }
 }
 
@@ -41,7 +48,8 @@ fn main() -> u8 {
         for problem in refused.problems { io.print_error("{problem}") }
         return exit_refused
       }
-      io.Error(reason) => return io.report(exit_unreadable, "pedigree: {reason}")
+      BadPair(bad) => return io.report(exit_usage, "pedigree: {system.unquoted_line(bad.message)}")
+      io.Error(reason) => return io.report(exit_usage, "pedigree: {reason}")
     }
   }
 

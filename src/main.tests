@@ -33,11 +33,79 @@ test "check lists the merged goats" with scenarios {
   })
 }
 
+test "pair gives the coefficient, the shared ancestors and the assumptions" with scenarios {
+  stdout = """
+    Buck: MN-301 Altai
+    Doe:  MN-302 Tsetseg
+    Inbreeding coefficient of their kids: 5/32 (about 15.63%)
+
+    Shared ancestors, nearest first:
+    Tag     Name   To the buck  To the doe
+    MN-202  Saran  parent       parent
+    MN-101  Khar   grandparent  grandparent
+    MN-103  Khukh  grandparent  grandparent
+
+    These goats' unknown parents were treated as unrelated, so the true coefficient may be higher:
+    Tag     Name     Unknown       Side    Drawn at
+    MN-202  Saran    mother        both    bat.txt:7
+    MN-101  Khar     both parents  both    bat.txt:3
+    MN-102  Tsagaan  both parents  buck's  bat.txt:5
+    MN-103  Khukh    both parents  both    bat.txt:10
+    MN-104  Shar     both parents  doe's   oyun.txt:3
+
+    """
+  with_examples(() => {
+    expect run_command("pair MN-301 MN-302 bat.txt oyun.txt") == CommandResult { stdout }
+  })
+}
+
+test "a coefficient of 0 comes with its assumptions too" with scenarios {
+  stdout = """
+    Buck: A1
+    Doe:  A2
+    Inbreeding coefficient of their kids: 0 (0%)
+
+    The charts record no shared ancestors.
+
+    These goats' unknown parents were treated as unrelated, so the true coefficient may be higher:
+    Tag  Name  Unknown       Side    Drawn at
+    A1         both parents  buck's  f:2
+    A2         father        doe's   f:5
+    A3         both parents  doe's   f:6
+
+    """
+  with_examples(() => {
+    write_file("f", "/-- ? Khar\nA1\n\n/-- ? Khar\nA2\n\\-- A3\n")
+    expect run_command("pair A1 A2 f") == CommandResult { stdout }
+  })
+}
+
+test "a pair that can't breed is refused with 2" with scenarios {
+  order = "give the buck first, and then the doe"
+  (pair, message) = each(
+    ("MN-301 MN-999", "no chart has the tag MN-999"),
+    ("MN-301 MN-301", "MN-301 can't be both the buck and the doe"),
+    (
+      "MN-202 MN-301",
+      "MN-202 is a mother at bat.txt:7, so it can't be the father of these kids; {order}",
+    ),
+    (
+      "MN-301 MN-201",
+      "MN-201 is a father at bat.txt:4, so it can't be the mother of these kids; {order}",
+    ),
+  )
+  with_examples(() => {
+    expect run_command("pair {pair} bat.txt")
+      == CommandResult { exit_code: 2, stderr: "pedigree: {message}\n" }
+  })
+}
+
 test "charts that disagree are refused with 1" with scenarios {
   stderr = "dorj.txt:1: the father of MN-201 is MN-103 here, but MN-101 at bat.txt:3\n"
   with_examples(() => {
     write_file("dorj.txt", "  /-- MN-103\nMN-201\n")
-    expect run_command("check bat.txt dorj.txt") == CommandResult { exit_code: 1, stderr }
+    expect run_command("{each("check", "pair MN-301 MN-202")} bat.txt dorj.txt")
+      == CommandResult { exit_code: 1, stderr }
   })
 }
 

@@ -1,9 +1,11 @@
 // Assesses a proposed breeding pair.
 import ./ancestry
 import ./fraction { Fraction, is_same }
+import ./herd { Herd }
 import ./kinship
 import ./merge { Id }
 import ./pedigree { Pedigree }
+import ./row { Role }
 
 // An ancestor of both goats, and how many generations back it is from each. It may be one of the
 // pair, if the other descends from it.
@@ -21,6 +23,35 @@ pub data Assessment {
   coefficient: Fraction,
   shared: List<Shared>,
   gaps: List<Gap>,
+}
+
+pub data BadPair { message: Text }
+
+// A goat that the charts give the other role is probably a mistyped tag, so it's refused.
+fn find_partner(goats: Herd, tag: Str, role: Role) -> Id {
+  id = goats.pedigree.find(tag) else fail BadPair { message: "no chart has the tag {tag}" }
+  if goats.records.links.first_where(link => link.parent == tag and link.role != role)
+      is some(link) {
+    fail BadPair {
+      message: "{tag} is a {link.role} at {link.place}, so it can't be the {role} of these kids; "
+        + "give the buck first, and then the doe",
+    }
+  }
+
+  id
+}
+
+pub fn assess_tags(goats: Herd, buck: Str, doe: Str) -> Assessment {
+  claim if succeeds {
+    goats.pedigree.goats.get(result.buck)?.tag == buck
+      and goats.pedigree.goats.get(result.doe)?.tag == doe
+  }
+
+  if buck == doe {
+    fail BadPair { message: "{buck} can't be both the buck and the doe" }
+  }
+
+  assess(goats.pedigree, find_partner(goats, buck, :father), find_partner(goats, doe, :mother))
 }
 
 pub fn assess(family: Pedigree, buck: Id, doe: Id) -> Assessment {
