@@ -80,6 +80,15 @@ test "a coefficient of 0 comes with its assumptions too" with scenarios {
   })
 }
 
+test "both reports warn of a tag that may be mistyped" with scenarios {
+  warning = "f:1: MN101 looks like MN-101 at bat.txt:3, but they count as two goats"
+  with_examples(() => {
+    write_file("f", "/-- MN101\nMN-400\n")
+    run = run_command("{each("check", "pair MN-301 MN-400")} bat.txt f")
+    expect run.exit_code == 0 and run.stdout.contains("\n\nCheck these tags:\n{warning}\n")
+  })
+}
+
 test "a pair that can't breed is refused with 2" with scenarios {
   order = "give the buck first, and then the doe"
   (pair, message) = each(

@@ -3,6 +3,7 @@ import unicode
 import ./herd { Herd }
 import ./mating { Assessment, Gap, Shared, Side }
 import ./merge { Id }
+import ./warnings
 
 fn format_table(headings: [Str], take rows: List<List<Text>>) -> Text {
   rows.insert(0, headings.map(heading => "{heading}"))
@@ -11,6 +12,12 @@ fn format_table(headings: [Str], take rows: List<List<Text>>) -> Text {
 
 fn parent_tag(goats: Herd, parent: Id?) -> Text {
   if parent is some(id) { goats.tag(id) } else { "?" }
+}
+
+// These are a part of each report, so that they stay with it when it's saved or printed.
+fn tags_to_check(goats: Herd) -> Text {
+  lines = warnings.find(goats).map(warning => "{warning}\n")
+  if lines.is_empty() { "" } else { "\nCheck these tags:\n{lines.join("")}" }
 }
 
 pub fn merged_goats(goats: Herd) -> Text {
@@ -26,6 +33,7 @@ pub fn merged_goats(goats: Herd) -> Text {
   "Read {goats.records.chart_count.with_noun("chart", "charts")} with no conflicts: "
     + "{rows.size.with_noun("goat", "goats")}, {repeated.with_commas()} drawn in several places.\n\n"
     + format_table(["Tag", "Name", "Father", "Mother", "Drawn at"], rows)
+    + tags_to_check(goats)
 }
 
 fn tag_and_name(goats: Herd, id: Id) -> Text { "{goats.tag(id)} {goats.name(id)}".trim_end() }
@@ -92,6 +100,7 @@ pub fn assessment(goats: Herd, pair: Assessment) -> Text {
   "Buck: {tag_and_name(goats, pair.buck)}\n"
     + "Doe:  {tag_and_name(goats, pair.doe)}\n"
     + "Inbreeding coefficient of their kids: {pair.coefficient} ({pair.coefficient.percentage()})\n"
+    + tags_to_check(goats)
     + "\n{shared_ancestors(goats, pair.shared)}"
     + "\n{assumptions(goats, pair.gaps)}"
 }

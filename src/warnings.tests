@@ -1,0 +1,28 @@
+import ./records { ChartFile }
+
+fn warnings_for(first: Str, second: Str) -> List<Text> {
+  goats = Herd.read([ChartFile { name: "a", text: first }, ChartFile { name: "b", text: second }])
+  find(goats).map(problem => "{problem}")
+}
+
+test "tags that differ only in case, punctuation or leading zeros" {
+  tag = each("mn-10", "MN10", "MN/10", "MN-0010")
+  expect warnings_for("MN-10", tag)
+    == ["b:1: {tag} looks like MN-10 at a:1, but they count as two goats"]
+}
+
+test "tags that differ only in their alphabet" {
+  expect warnings_for("XO-7", "ХО-7") == [
+    "b:1: ХО-7 looks like XO-7 at a:1 (they differ in Cyrillic and Latin letters), but they count as two goats",
+  ]
+}
+
+test "tags that are plainly different" {
+  (first, second) = each(("MN-10", "MN-1"), ("MN-10", "MN-100"), ("1-12", "11-2"), ("A0", "0A"))
+  expect warnings_for(first, second).is_empty()
+}
+
+test "each other name for a tag is reported once" {
+  expect warnings_for("A1\n\nA1 Хар", "A1 ХАР\n\nA1 Бор\n\nA1 Бор")
+    == ["b:3: A1 is Бор here and Хар at a:3, but they count as one goat"]
+}
