@@ -32,6 +32,37 @@ pub spec fn kinship(family: Pedigree, a: Id?, b: Id?) -> Ratio {
   )
 }
 
+// A pair that shares an ancestor is never given a coefficient of 0, and one that doesn't always is.
+pub proof fn is_zero_just_when_unrelated(family: Pedigree, a: Id, b: Id) {
+  require a < family.goats.size, b < family.goats.size
+  claim (kinship(family, a, b).top > 0) == have_shared_ancestor(family, a, b)
+  decreases family.generations[a] + family.generations[b]
+
+  if a == b {
+    prove family.descends_from(a, a)
+    return
+  }
+
+  (later, other) = if (family.generations[a], a) > (family.generations[b], b) {
+    (a, b)
+  } else {
+    (b, a)
+  }
+
+  pedigree.ancestors_are_earlier(family, other, later)
+  if family.goats[later].father is some(father) {
+    is_zero_just_when_unrelated(family, father, other)
+  }
+
+  if family.goats[later].mother is some(mother) {
+    is_zero_just_when_unrelated(family, mother, other)
+  }
+}
+
+pub spec fn have_shared_ancestor(family: Pedigree, a: Id, b: Id) -> Bool {
+  any id in 0..family.goats.size { family.descends_from(a, id) and family.descends_from(b, id) }
+}
+
 spec fn generation_of(family: Pedigree, goat: Id?) -> Int {
   claim result >= 0
 
