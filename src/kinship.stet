@@ -2,6 +2,7 @@
 import ./fraction { Fraction, Ratio, is_same, mean }
 import ./merge { Id }
 import ./pedigree { Pedigree }
+import ./spans
 
 // The chance that a gene picked from `a` and one picked from `b` are copies of one ancestral gene.
 // This is the textbook definition, which only claims use.
@@ -126,6 +127,7 @@ pub fn inbreeding(family: Pedigree, father: Id, mother: Id) -> Fraction {
   claim is_same(result.value(), kinship(family, father, mother))
 
   goal = term_for(family, father, mother)
+  span_of = spans.around(family, father, mother)
   var known = Map<Pair, Fraction>(), waiting = List<Pair>()
   loop {
     invariant every pair, value in known {
@@ -140,6 +142,14 @@ pub fn inbreeding(family: Pedigree, father: Id, mother: Id) -> Fraction {
         :missing(first) => waiting.push(first)
       }
 
+      continue
+    }
+
+    if not span_of[pair.later].overlaps(span_of[pair.other]) {
+      proof spans.relatives_overlap(span_of, family, pair.later, pair.other)
+      proof is_zero_just_when_unrelated(family, pair.later, pair.other)
+      known[pair] = Fraction.whole(0)
+      _ = waiting.pop()
       continue
     }
 
