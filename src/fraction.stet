@@ -33,6 +33,7 @@ fn lowest_terms(numerator: Nat, halvings: Size) -> Fraction {
 
   var top = copy numerator, left = halvings
   while left > 0 and not top.is_odd() {
+    // Halving both the top and the bottom leaves the value as it was.
     invariant top.value() * power(2, halvings) == numerator.value() * power(2, left)
 
     top = top.shr(1)
@@ -53,24 +54,9 @@ pub fn Fraction.mean(self, other: Fraction) -> Fraction {
   prove is_same(unreduced, mean(@value(), other.value())) by {
     big.exponents_add(2, halvings - @halvings, @halvings)
     big.exponents_add(2, halvings - other.halvings, other.halvings)
-    mean_over_common_bottom(
-      @value(),
-      other.value(),
-      power(2, halvings - @halvings),
-      power(2, halvings - other.halvings),
-      unreduced,
-    )
   }
 
-  proof same_is_transitive(reduced.value(), unreduced, mean(@value(), other.value()))
   reduced
-}
-
-proof fn mean_over_common_bottom(a: Ratio, b: Ratio, a_scale: Int, b_scale: Int, total: Ratio) {
-  require a.bottom > 0, b.bottom > 0, total.bottom > 0
-  require total.bottom == 2 * a_scale * a.bottom, total.bottom == 2 * b_scale * b.bottom
-  require total.top == a.top * a_scale + b.top * b_scale
-  claim is_same(total, mean(a, b))
 }
 
 pub proof fn same_is_transitive(a: Ratio, b: Ratio, c: Ratio) {

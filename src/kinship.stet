@@ -39,10 +39,7 @@ pub proof fn is_zero_just_when_unrelated(family: Pedigree, a: Id, b: Id) {
   claim (kinship(family, a, b).top > 0) == have_shared_ancestor(family, a, b)
   decreases family.generations[a] + family.generations[b]
 
-  if a == b {
-    prove family.descends_from(a, a)
-    return
-  }
+  if a == b { return }
 
   (later, other) = if (family.generations[a], a) > (family.generations[b], b) {
     (a, b)

@@ -119,14 +119,6 @@ fn find_gaps(family: Pedigree, of_buck: Map<Id, Int>, of_doe: Map<Id, Int>) -> L
 
   var found = List<Gap>()
   for id, goat in family.goats {
-    invariant every done in 0..id {
-      if is_gap(family, of_buck, of_doe, done) { found.any(gap => gap.goat == done) }
-    }
-
-    invariant every gap in found {
-      is_accurate(gap, family) and is_gap(family, of_buck, of_doe, gap.goat)
-    }
-
     if goat.father is not none and goat.mother is not none { continue }
     (side, distance) = match (of_buck.get(id), of_doe.get(id)) {
       (none, none) => continue

@@ -62,14 +62,8 @@ pub fn merge(mentions: [Mention], links: [Link]) -> List<Goat> {
   claim has_exactly(result, links)
 
   var goats = List<Goat>(), ids = Map<Text, Id>()
-  for at, mention in mentions {
+  for mention in mentions {
     invariant is_index_of(ids, goats)
-    invariant every i in 0..at { ids.has(mentions[i].tag) }
-    invariant every goat in goats {
-      any drawn in mentions { goat.tag == drawn.tag }
-    }
-
-    invariant every goat in goats { goat.father is none and goat.mother is none }
 
     if ids.has(mention.tag) { continue }
     ids[mention.tag] = goats.size
@@ -78,7 +72,6 @@ pub fn merge(mentions: [Mention], links: [Link]) -> List<Goat> {
 
   spec unlinked = goats
   for at, link in links {
-    invariant goats.size == unlinked.size
     invariant every id in 0..goats.size { goats[id].tag == unlinked[id].tag }
     invariant has_exactly(goats, links[..at])
 

@@ -94,8 +94,6 @@ fn number_generations(goats: [Goat]) -> List<Int> {
   var generations = List.filled(goats.size, unnumbered)
   var was_reached = List.filled(goats.size, false), path = List<Id>()
   for start in 0..goats.size {
-    invariant is_numbered_up_to(goats, generations, start)
-
     while generations[start] == unnumbered {
       invariant is_numbered_up_to(goats, generations, start)
 

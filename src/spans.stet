@@ -51,11 +51,8 @@ pub fn around(family: Pedigree, a: Id, b: Id) -> List<Span> {
   numbers = walk_numbers(family, [a, b])
   var spans = numbers.map(number => Span { low: number, high: number })
   var oldest_first = List<Id>.filled_by(spans.size, id => id)
-  prove every id in 0..spans.size { oldest_first[id] == id }
   oldest_first.sort_by(id => family.generations[id])
-  prove every id in 0..spans.size { oldest_first.has(id) }
   for at, id in oldest_first {
-    invariant spans.size == family.goats.size
     invariant every done in 0..at { covers_parents(spans, family, oldest_first[done]) }
 
     var span = Span { low: numbers[id], high: numbers[id] }
