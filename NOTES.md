@@ -13,3 +13,15 @@
 5. The coefficient is the exact fraction that the recorded ancestry gives.
 6. A pair's shared ancestors are all listed, and nobody else is.
 7. A result names every unknown parent that it treated as unrelated.
+
+## Other rules
+- A problem anywhere in the given files refuses them all, even if it's outside the pair's ancestry.
+- Problems come in rounds: drawings, then continuations, then conflicts, then loops. A run reports only the first broken branch of each chart, and only one loop.
+- A bar that belongs to no branch is refused, since a parent's line may have been lost. So is a file with no charts.
+- The goat that a chart starts from needs a tag, and can't have a continuation.
+- Chart names are matched exactly, and can't repeat within a file. A continuation looks in its own file first, and only then for another file's chart with that name and tag.
+- A pair is refused if it's one goat twice, if the buck is recorded as a mother, or if the doe is recorded as a father.
+- If one of the pair descends from the other, that other is listed as a shared ancestor. So are all the ancestors of a shared ancestor, even if they add nothing to the coefficient.
+- A goat is shown with the first name that it's drawn with.
+- The percentage is rounded half up to two places, and says "about" if it was rounded. Only an exact 0 is shown as 0%.
+- Warnings are a part of the report on standard output, and don't change the exit code.
