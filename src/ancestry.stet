@@ -7,6 +7,7 @@ import ./pedigree { Pedigree }
 pub fn distances(family: Pedigree, start: Id) -> Map<Id, Int> {
   require start < family.goats.size
   claim every id: Id { result.has(id) == family.descends_from(start, id) }
+  claim every id, distance in result { family.is_distance(start, id, distance) }
 
   var found = Map<Id, Int>(), queue: List<Id> = [start], done = 0
   found[start] = 0
@@ -15,10 +16,22 @@ pub fn distances(family: Pedigree, start: Id) -> Map<Id, Int> {
     invariant every id: Id { found.has(id) == queue.has(id) }
     invariant every id in queue { id < family.goats.size and family.descends_from(start, id) }
     invariant every at in 0..done { has_parents_of(found, family, queue[at]) }
+    invariant found[start] == 0
+    invariant every id, steps in found { family.descends_within(start, id, steps) }
+
+    // The queue is in order of distance, and its last goat is at most one further than the next.
+    invariant every i in 0..queue.size {
+      every j in 0..i { found[queue[j]] <= found[queue[i]] }
+    }
+
+    invariant if done < queue.size {
+      every _, steps in found { steps <= found[queue[done]] + 1 }
+    }
 
     child = queue[done]
     distance = found[child] + 1
     proof parents_are_ancestors(family, start, child)
+    proof parents_are_one_step_further(family, start, child, found[child])
     if family.goats[child].father is some(father) and not found.has(father) {
       found[father] = distance
       queue.push(father)
@@ -38,13 +51,23 @@ pub fn distances(family: Pedigree, start: Id) -> Map<Id, Int> {
     parents_lead_to_every_ancestor(found, family, start, id)
   }
 
+  prove every id, steps in found { not family.descends_within(start, id, steps - 1) } by {
+    no_line_is_shorter(found, family, start, id, steps - 1)
+  }
+
   found
 }
 
+// Whether a goat's parents are found, and are at most one generation further back than it is.
 spec fn has_parents_of(found: Map<Id, Int>, family: Pedigree, id: Id) -> Bool {
   id < family.goats.size
-    and (if family.goats[id].father is some(father) { found.has(father) })
-    and (if family.goats[id].mother is some(mother) { found.has(mother) })
+    and found.has(id)
+    and (if family.goats[id].father is some(father) {
+      found.has(father) and found[father] <= found[id] + 1
+    })
+    and (if family.goats[id].mother is some(mother) {
+      found.has(mother) and found[mother] <= found[id] + 1
+    })
 }
 
 proof fn parents_are_ancestors(family: Pedigree, start: Id, ancestor: Id) {
@@ -81,5 +104,54 @@ proof fn parents_lead_to_every_ancestor(
 
   if family.goats[start].mother is some(mother) {
     parents_lead_to_every_ancestor(found, family, mother, ancestor)
+  }
+}
+
+proof fn parents_are_one_step_further(family: Pedigree, start: Id, ancestor: Id, steps: Int) {
+  require family.descends_within(start, ancestor, steps),
+    start < family.goats.size,
+    ancestor < family.goats.size
+  claim if family.goats[ancestor].father is some(father) {
+    family.descends_within(start, father, steps + 1)
+  }
+
+  claim if family.goats[ancestor].mother is some(mother) {
+    family.descends_within(start, mother, steps + 1)
+  }
+
+  decreases family.generations[start]
+
+  if family.goats[start].father is some(father)
+      and family.descends_within(father, ancestor, steps - 1) {
+    parents_are_one_step_further(family, father, ancestor, steps - 1)
+  }
+
+  if family.goats[start].mother is some(mother)
+      and family.descends_within(mother, ancestor, steps - 1) {
+    parents_are_one_step_further(family, mother, ancestor, steps - 1)
+  }
+}
+
+proof fn no_line_is_shorter(
+  found: Map<Id, Int>,
+  family: Pedigree,
+  start: Id,
+  ancestor: Id,
+  steps: Int,
+) {
+  require every id, _ in found { has_parents_of(found, family, id) }
+  require found.has(start), found.has(ancestor), start < family.goats.size
+  claim if family.descends_within(start, ancestor, steps) {
+    found[ancestor] <= found[start] + steps
+  }
+
+  decreases family.generations[start]
+
+  if family.goats[start].father is some(father) {
+    no_line_is_shorter(found, family, father, ancestor, steps - 1)
+  }
+
+  if family.goats[start].mother is some(mother) {
+    no_line_is_shorter(found, family, mother, ancestor, steps - 1)
   }
 }

@@ -41,6 +41,21 @@ pub spec fn Pedigree.descends_from(self, id: Id, ancestor: Id) -> Bool {
     or (@goats[id].mother is some(mother) and @descends_from(mother, ancestor))
 }
 
+// Whether some line of descent reaches `ancestor` in at most this many generations.
+pub spec fn Pedigree.descends_within(self, id: Id, ancestor: Id, steps: Int) -> Bool {
+  decreases max(steps + 1, 0)
+
+  if id >= @goats.size or steps < 0 { return false }
+  id == ancestor
+    or (@goats[id].father is some(father) and @descends_within(father, ancestor, steps - 1))
+    or (@goats[id].mother is some(mother) and @descends_within(mother, ancestor, steps - 1))
+}
+
+// Whether `ancestor` is just this many generations back, by its shortest line.
+pub spec fn Pedigree.is_distance(self, id: Id, ancestor: Id, steps: Int) -> Bool {
+  @descends_within(id, ancestor, steps) and not @descends_within(id, ancestor, steps - 1)
+}
+
 pub proof fn ancestors_are_earlier(pedigree: Pedigree, id: Id, ancestor: Id) {
   claim if pedigree.descends_from(id, ancestor) {
     ancestor < pedigree.goats.size
