@@ -25,6 +25,69 @@ pub data Assessment {
   gaps: List<Gap>,
 }
 
+pub spec fn Assessment.is_right_for(self, family: Pedigree) -> Bool {
+  @buck < family.goats.size
+    and @doe < family.goats.size
+    and is_same(@coefficient.value(), kinship.kinship(family, @buck, @doe))
+    and are_the_shared_ancestors(@shared, family, @buck, @doe)
+    and are_the_gaps(@gaps, family, @buck, @doe)
+}
+
+// Whether the list has each shared ancestor once and nobody else, with the right distances.
+pub spec fn are_the_shared_ancestors(list: [Shared], family: Pedigree, buck: Id, doe: Id) -> Bool {
+  (every id in 0..family.goats.size {
+    list.any(shared => shared.goat == id)
+      == (family.descends_from(buck, id) and family.descends_from(doe, id))
+  })
+    and (every shared in list {
+      shared.goat < family.goats.size
+        and family.is_distance(buck, shared.goat, shared.from_buck)
+        and family.is_distance(doe, shared.goat, shared.from_doe)
+    })
+    and list.all_distinct(shared => shared.goat)
+    and is_nearest_shared_first(list)
+}
+
+pub spec fn is_nearest_shared_first(list: [Shared]) -> Bool {
+  every i in 1..list.size {
+    list[i - 1].from_buck + list[i - 1].from_doe <= list[i].from_buck + list[i].from_doe
+  }
+}
+
+// Whether the list has, once each, just the goats in the pair's ancestry that lack a parent.
+pub spec fn are_the_gaps(list: [Gap], family: Pedigree, buck: Id, doe: Id) -> Bool {
+  (every id in 0..family.goats.size {
+    list.any(gap => gap.goat == id)
+      == ((family.descends_from(buck, id) or family.descends_from(doe, id))
+        and (family.goats[id].father is none or family.goats[id].mother is none))
+  })
+    and (every gap in list {
+      is_accurate(gap, family) and is_placed(gap, family, buck, doe)
+    })
+    and list.all_distinct(gap => gap.goat)
+    and is_nearest_gap_first(list)
+}
+
+pub spec fn is_nearest_gap_first(list: [Gap]) -> Bool {
+  every i in 1..list.size { list[i - 1].distance <= list[i].distance }
+}
+
+pub spec fn is_accurate(gap: Gap, family: Pedigree) -> Bool {
+  gap.goat < family.goats.size
+    and gap.no_father == (family.goats[gap.goat].father is none)
+    and gap.no_mother == (family.goats[gap.goat].mother is none)
+}
+
+// Whether a gap has the right side, and its distance from the nearer of the pair.
+pub spec fn is_placed(gap: Gap, family: Pedigree, buck: Id, doe: Id) -> Bool {
+  (gap.side is :buck | :both) == family.descends_from(buck, gap.goat)
+    and (gap.side is :doe | :both) == family.descends_from(doe, gap.goat)
+    and (family.descends_within(buck, gap.goat, gap.distance)
+      or family.descends_within(doe, gap.goat, gap.distance))
+    and not family.descends_within(buck, gap.goat, gap.distance - 1)
+    and not family.descends_within(doe, gap.goat, gap.distance - 1)
+}
+
 pub data BadPair { message: Text }
 
 // A goat that the charts give the other role is probably a mistyped tag, so it's refused.
@@ -57,41 +120,50 @@ pub fn assess_tags(goats: Herd, buck: Str, doe: Str) -> Assessment {
 pub fn assess(family: Pedigree, buck: Id, doe: Id) -> Assessment {
   require buck < family.goats.size, doe < family.goats.size
   claim result.buck == buck and result.doe == doe
-  claim is_same(result.coefficient.value(), kinship.kinship(family, buck, doe))
-  claim every id in 0..family.goats.size {
-    result.shared.any(shared => shared.goat == id)
-      == (family.descends_from(buck, id) and family.descends_from(doe, id))
-  }
-
-  claim every id in 0..family.goats.size {
-    result.gaps.any(gap => gap.goat == id)
-      == ((family.descends_from(buck, id) or family.descends_from(doe, id))
-        and (family.goats[id].father is none or family.goats[id].mother is none))
-  }
-
-  claim every gap in result.gaps { is_accurate(gap, family) }
+  claim result.is_right_for(family)
 
   of_buck = ancestry.distances(family, buck)
   of_doe = ancestry.distances(family, doe)
-  Assessment {
-    buck,
-    doe,
-    coefficient: kinship.inbreeding(family, buck, doe),
-    shared: find_shared(of_buck, of_doe),
-    gaps: find_gaps(family, of_buck, of_doe),
+  coefficient = kinship.inbreeding(family, buck, doe)
+  shared = find_shared(of_buck, of_doe)
+  gaps = find_gaps(family, of_buck, of_doe)
+  prove every id, _ in of_buck { id < family.goats.size } by {
+    pedigree.ancestors_are_earlier(family, buck, id)
   }
-}
 
-pub spec fn is_accurate(gap: Gap, family: Pedigree) -> Bool {
-  gap.goat < family.goats.size
-    and gap.no_father == (family.goats[gap.goat].father is none)
-    and gap.no_mother == (family.goats[gap.goat].mother is none)
+  prove are_the_shared_ancestors(shared, family, buck, doe)
+  prove every gap in gaps { is_placed(gap, family, buck, doe) } by {
+    pedigree.a_line_is_within_any_longer_limit(
+      family,
+      buck,
+      gap.goat,
+      gap.distance - 1,
+      (of_buck.get(gap.goat) else gap.distance) - 1,
+    )
+    pedigree.a_line_is_within_any_longer_limit(
+      family,
+      doe,
+      gap.goat,
+      gap.distance - 1,
+      (of_doe.get(gap.goat) else gap.distance) - 1,
+    )
+  }
+
+  prove are_the_gaps(gaps, family, buck, doe)
+  Assessment { buck, doe, coefficient, shared, gaps }
 }
 
 fn find_shared(of_buck: Map<Id, Int>, of_doe: Map<Id, Int>) -> List<Shared> {
-  claim every id: Id {
-    result.any(shared => shared.goat == id) == (of_buck.has(id) and of_doe.has(id))
+  claim every id, _ in of_buck {
+    if of_doe.has(id) { result.any(shared => shared.goat == id) }
   }
+
+  claim every shared in result {
+    of_buck.get(shared.goat) == shared.from_buck and of_doe.get(shared.goat) == shared.from_doe
+  }
+
+  claim result.all_distinct(shared => shared.goat)
+  claim is_nearest_shared_first(result)
 
   var found = List<Shared>()
   for goat, from_buck in of_buck {
@@ -108,17 +180,33 @@ spec fn is_gap(family: Pedigree, of_buck: Map<Id, Int>, of_doe: Map<Id, Int>, id
     and (family.goats[id].father is none or family.goats[id].mother is none)
 }
 
+spec fn is_placed_by(gap: Gap, of_buck: Map<Id, Int>, of_doe: Map<Id, Int>) -> Bool {
+  match (of_buck.get(gap.goat), of_doe.get(gap.goat)) {
+    (none, none) => false
+    (some(steps), none) => gap.side is :buck and gap.distance == steps
+    (none, some(steps)) => gap.side is :doe and gap.distance == steps
+    (some(a), some(b)) => gap.side is :both and gap.distance == min(a, b)
+  }
+}
+
 fn find_gaps(family: Pedigree, of_buck: Map<Id, Int>, of_doe: Map<Id, Int>) -> List<Gap> {
   claim every id in 0..family.goats.size {
     if is_gap(family, of_buck, of_doe, id) { result.any(gap => gap.goat == id) }
   }
 
   claim every gap in result {
-    is_accurate(gap, family) and is_gap(family, of_buck, of_doe, gap.goat)
+    is_accurate(gap, family)
+      and is_gap(family, of_buck, of_doe, gap.goat)
+      and is_placed_by(gap, of_buck, of_doe)
   }
+
+  claim result.all_distinct(gap => gap.goat)
+  claim is_nearest_gap_first(result)
 
   var found = List<Gap>()
   for id, goat in family.goats {
+    invariant found.all_distinct(gap => gap.goat) and every gap in found { gap.goat < id }
+
     if goat.father is not none and goat.mother is not none { continue }
     (side, distance) = match (of_buck.get(id), of_doe.get(id)) {
       (none, none) => continue

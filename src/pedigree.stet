@@ -56,6 +56,31 @@ pub spec fn Pedigree.is_distance(self, id: Id, ancestor: Id, steps: Int) -> Bool
   @descends_within(id, ancestor, steps) and not @descends_within(id, ancestor, steps - 1)
 }
 
+pub proof fn a_line_is_within_any_longer_limit(
+  pedigree: Pedigree,
+  id: Id,
+  ancestor: Id,
+  steps: Int,
+  limit: Int,
+) {
+  claim if pedigree.descends_within(id, ancestor, steps) {
+    pedigree.descends_from(id, ancestor)
+      and (if steps <= limit { pedigree.descends_within(id, ancestor, limit) })
+  }
+
+  decreases max(steps + 1, 0)
+
+  if id < pedigree.goats.size and steps >= 0 {
+    if pedigree.goats[id].father is some(father) {
+      a_line_is_within_any_longer_limit(pedigree, father, ancestor, steps - 1, limit - 1)
+    }
+
+    if pedigree.goats[id].mother is some(mother) {
+      a_line_is_within_any_longer_limit(pedigree, mother, ancestor, steps - 1, limit - 1)
+    }
+  }
+}
+
 pub proof fn ancestors_are_earlier(pedigree: Pedigree, id: Id, ancestor: Id) {
   claim if pedigree.descends_from(id, ancestor) {
     ancestor < pedigree.goats.size
