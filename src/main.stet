@@ -31,6 +31,10 @@ fn read_herd(files: Files) -> Herd {
 }
 
 fn run(command: Command) -> Text {
+  claim before report.assessment(goats, assessed) {
+    command is :pair(buck, doe, _) and assessed.is_about(goats.pedigree, buck, doe)
+  }
+
   match command {
     :check(files) => report.merged_goats(read_herd(files))
     :pair(buck, doe, files) => {

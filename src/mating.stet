@@ -25,6 +25,10 @@ pub data Assessment {
   gaps: List<Gap>,
 }
 
+pub spec fn Assessment.is_about(self, family: Pedigree, buck: Str, doe: Str) -> Bool {
+  family.goats.get(@buck)?.tag == buck and family.goats.get(@doe)?.tag == doe
+}
+
 pub spec fn Assessment.is_right_for(self, family: Pedigree) -> Bool {
   @buck < family.goats.size
     and @doe < family.goats.size
@@ -90,6 +94,13 @@ pub spec fn is_placed(gap: Gap, family: Pedigree, buck: Id, doe: Id) -> Bool {
 
 pub data BadPair { message: Text }
 
+// Whether a goat has this tag, and no chart gives it the other role.
+pub spec fn can_be(goats: Herd, tag: Str, role: Role) -> Bool {
+  (any goat in goats.pedigree.goats { goat.tag == tag }) and every link in goats.records.links {
+    if link.parent == tag { link.role == role }
+  }
+}
+
 // A goat that the charts give the other role is probably a mistyped tag, so it's refused.
 fn find_partner(goats: Herd, tag: Str, role: Role) -> Id {
   id = goats.pedigree.find(tag) else fail BadPair { message: "no chart has the tag {tag}" }
@@ -105,9 +116,10 @@ fn find_partner(goats: Herd, tag: Str, role: Role) -> Id {
 }
 
 pub fn assess_tags(goats: Herd, buck: Str, doe: Str) -> Assessment {
+  claim succeeds == (buck != doe and can_be(goats, buck, :father) and can_be(goats, doe, :mother))
+  claim if succeeds { result.is_about(goats.pedigree, buck, doe) }
   claim if succeeds {
-    goats.pedigree.goats.get(result.buck)?.tag == buck
-      and goats.pedigree.goats.get(result.doe)?.tag == doe
+    result.is_right_for(goats.pedigree) and not result.gaps.is_empty()
   }
 
   if buck == doe {
@@ -121,6 +133,9 @@ pub fn assess(family: Pedigree, buck: Id, doe: Id) -> Assessment {
   require buck < family.goats.size, doe < family.goats.size
   claim result.buck == buck and result.doe == doe
   claim result.is_right_for(family)
+
+  // Every line of descent ends somewhere, so no result is given without its assumptions.
+  claim not result.gaps.is_empty()
 
   of_buck = ancestry.distances(family, buck)
   of_doe = ancestry.distances(family, doe)
@@ -150,6 +165,7 @@ pub fn assess(family: Pedigree, buck: Id, doe: Id) -> Assessment {
   }
 
   prove are_the_gaps(gaps, family, buck, doe)
+  proof pedigree.some_ancestor_has_no_father(family, buck)
   Assessment { buck, doe, coefficient, shared, gaps }
 }
 

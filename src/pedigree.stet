@@ -109,6 +109,17 @@ pub proof fn no_goat_is_its_own_ancestor(pedigree: Pedigree, id: Id, role: Role)
   if pedigree.goats[id].parent(role) is some(parent) { ancestors_are_earlier(pedigree, parent, id) }
 }
 
+pub proof fn some_ancestor_has_no_father(pedigree: Pedigree, id: Id) {
+  require id < pedigree.goats.size
+  claim any ancestor in 0..pedigree.goats.size {
+    pedigree.descends_from(id, ancestor) and pedigree.goats[ancestor].father is none
+  }
+
+  decreases pedigree.generations[id]
+
+  if pedigree.goats[id].father is some(father) { some_ancestor_has_no_father(pedigree, father) }
+}
+
 const unnumbered = 0
 
 fn unnumbered_parent(goat: Goat, generations: [Int]) -> Id? {

@@ -97,6 +97,9 @@ fn assumptions(goats: Herd, gaps: [Gap]) -> Text {
 }
 
 pub fn assessment(goats: Herd, pair: Assessment) -> Text {
+  // No command can word a result that isn't proved right for these goats.
+  proved require pair.is_right_for(goats.pedigree)
+
   "Buck: {tag_and_name(goats, pair.buck)}\n"
     + "Doe:  {tag_and_name(goats, pair.doe)}\n"
     + "Inbreeding coefficient of their kids: {pair.coefficient} ({pair.coefficient.percentage()})\n"
