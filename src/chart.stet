@@ -5,7 +5,17 @@ import ./problems { Place, Problem, refuse, refuse_if_any }
 import ./row { Label }
 
 // `name` is from the heading `Chart NAME`, and `place` is the chart's first line.
-pub data Chart { name: Text?, place: Place, lines: List<Line>, tree: Tree }
+pub type Chart {
+  pub readonly name: Text?,
+  pub readonly place: Place,
+  pub readonly lines: List<Line>,
+  pub readonly tree: Tree,
+}
+  claim @tree.is_drawn_in(@lines)
+
+pub spec fn Chart.starts_from(self, tag: Str) -> Bool {
+  @lines.get(@tree.root)?.row.node?.label.tag == tag
+}
 
 pub fn Chart.label(self, at: Size) -> Label { branches.label_at(@lines, at) }
 
