@@ -21,9 +21,20 @@ pub spec fn sexes_agree(links: [Link]) -> Bool {
   }
 }
 
+// Whether the problem is at a link that another one contradicts.
+pub spec fn is_real(problem: Problem, links: [Link]) -> Bool {
+  any a in links {
+    a.place == problem.place and any b in links {
+      (a.child == b.child and a.role == b.role and a.parent != b.parent)
+        or (a.parent == b.parent and a.role != b.role)
+    }
+  }
+}
+
 // Reports each link that names another parent than the first link for that child and role did.
 pub fn different_parents(links: [Link]) -> List<Problem> {
   claim result.is_empty() == parents_agree(links)
+  claim every problem in result { is_real(problem, links) }
 
   var firsts = Map<(Text, Role), Size>(), found = List<Problem>()
   for at, link in links {
@@ -51,6 +62,7 @@ pub fn different_parents(links: [Link]) -> List<Problem> {
 // Reports each link that gives a parent another role than its first link did.
 pub fn different_sexes(links: [Link]) -> List<Problem> {
   claim result.is_empty() == sexes_agree(links)
+  claim every problem in result { is_real(problem, links) }
 
   var firsts = Map<Text, Size>(), found = List<Problem>()
   for at, link in links {

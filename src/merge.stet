@@ -1,6 +1,6 @@
 // Merges all the places where a tag is drawn into one goat.
 import ./conflicts { parents_agree }
-import ./records { Link, Mention }
+import ./records { Link, Mention, has_both_ends }
 import ./row { Role }
 
 // A goat's position in the list of merged goats.
@@ -40,7 +40,7 @@ pub spec fn is_one_for_each_tag(goats: [Goat], mentions: [Mention]) -> Bool {
 pub spec fn has_exactly(goats: [Goat], links: [Link]) -> Bool {
   has_every_parent(goats)
     and (every link in links {
-      every goat in goats {
+      (any goat in goats { goat.tag == link.child }) and every goat in goats {
         if goat.tag == link.child {
           goat.parent(link.role) is some(parent) and goats[parent].tag == link.parent
         }
@@ -55,11 +55,12 @@ pub spec fn has_exactly(goats: [Goat], links: [Link]) -> Bool {
     })
 }
 
-// The goats are in the order in which they're first drawn. Every tag in a link has to be mentioned.
+// The goats are in the order in which they're first drawn.
 pub fn merge(mentions: [Mention], links: [Link]) -> List<Goat> {
-  proved require parents_agree(links)
+  proved require parents_agree(links), has_both_ends(mentions, links)
   claim is_one_for_each_tag(result, mentions)
   claim has_exactly(result, links)
+  claim never panics
 
   var goats = List<Goat>(), ids = Map<Text, Id>()
   for mention in mentions {

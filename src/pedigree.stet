@@ -10,6 +10,20 @@ pub type Pedigree { pub readonly goats: List<Goat>, pub readonly generations: Li
 // Each goat here is a child of the next one, and the last is a child of the first.
 pub data Loop { goats: List<Id> }
 
+pub spec fn is_child_of(goats: [Goat], child: Id, parent: Id) -> Bool {
+  child < goats.size and (goats[child].father == parent or goats[child].mother == parent)
+}
+
+pub spec fn is_line_of_descent(ids: [Id], goats: [Goat]) -> Bool {
+  every i in 1..ids.size { is_child_of(goats, ids[i - 1], ids[i]) }
+}
+
+pub spec fn Loop.is_in(self, goats: [Goat]) -> Bool {
+  not @goats.is_empty()
+    and is_line_of_descent(@goats, goats)
+    and is_child_of(goats, @goats[@goats.size - 1], @goats[0])
+}
+
 pub spec fn is_after_parents(goat: Goat, generation: Int, generations: [Int]) -> Bool {
   generation >= 1 and every role: Role {
     if goat.parent(role) is some(parent) {
@@ -20,6 +34,7 @@ pub spec fn is_after_parents(goat: Goat, generation: Int, generations: [Int]) ->
 
 pub fn Pedigree.new(take goats: List<Goat>) -> Pedigree {
   claim if succeeds { result.goats == old goats }
+  claim if fails found { found.is_in(old goats) }
 
   generations = number_generations(goats)
   Pedigree { goats, generations }
@@ -142,11 +157,14 @@ fn number_generations(goats: [Goat]) -> List<Int> {
       and every id in 0..goats.size { is_after_parents(goats[id], result[id], result) }
   }
 
+  claim if fails found { found.is_in(goats) }
+
   var generations = List.filled(goats.size, unnumbered)
   var was_reached = List.filled(goats.size, false), path = List<Id>()
   for start in 0..goats.size {
     while generations[start] == unnumbered {
       invariant is_numbered_up_to(goats, generations, start)
+      invariant is_line_of_descent(path, goats)
 
       if path.is_empty() { path.push(start) }
       id = path[path.size - 1]

@@ -18,6 +18,7 @@ pub data Refused { problems: List<Problem> }
 
 pub fn refuse_if_any(problems: [Problem]) {
   claim succeeds == problems.is_empty()
+  claim if fails refused { refused.problems == problems }
 
   if not problems.is_empty() { fail Refused { problems } }
 }
