@@ -26,6 +26,12 @@ pub fn Chart.root_tag(self) -> Text {
 // The lines of one chart, before they're read.
 data Block { name: Text?, place: Place, lines: List<(Place, Text)> = [] }
 
+// A heading with a mistake in it is read as a line of a drawing, which reports the mistake.
+fn heading_name(line: Str) -> Text? {
+  name = try row.chart_name(line)
+  if row.has_control_character(line) or row.has_branch(line) { none } else { name }
+}
+
 // A chart ends at a heading or a blank line, but blank lines may follow its own heading.
 fn split_blocks(file: Str, text: Str) -> List<Block> {
   var blocks = List<Block>(), is_open = false
@@ -36,7 +42,7 @@ fn split_blocks(file: Str, text: Str) -> List<Block> {
 
     if content.is_empty() {
       if is_open and not blocks[blocks.size - 1].lines.is_empty() { is_open = false }
-    } else if row.chart_name(content) is some(name) and not row.has_control_character(line) {
+    } else if heading_name(line) is some(name) {
       blocks.push(Block { name, place })
       is_open = true
     } else {

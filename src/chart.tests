@@ -24,6 +24,12 @@ test "every line that can't be read is reported" {
     """
 }
 
+test "a branch on a heading's line isn't read as a part of the chart's name" {
+  expect summary("Chart 1  {each("/--", "/-", "┌─")} A2\nA1")
+    .starts_with("f:1: the name has part of a drawing in it")
+}
+
+expect summary("Chart 2024/17 -- Bat's\nA1") == "2024/17 -- Bat's=A1"
 expect summary("# nothing\n\n") == "f:1: the file has no charts"
 expect summary("Chart 1\nA1\nChart 1\nA2") == "f:3: there's already a chart 1, on line 1"
 expect summary("Chart \u{1b}[2J\nA1") == "f:1: the line has a control character"

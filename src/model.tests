@@ -77,23 +77,3 @@ test "one more link is refused just when it contradicts the family" (
   files = draw(family, style).files + [ChartFile { name: "extra", text: extra }]
   if is_wrong { expect Herd.read(files) fails _ } else { _ = Herd.read(files) }
 }
-
-test "a damaged chart is read or refused, without a panic" (
-  plan: Plan,
-  style: Style,
-  at: u16,
-  choice: u8,
-) {
-  var files = draw(family_from(plan), style).files
-  var chars = files[0].text.char_list()
-  marks = " \n|/\\?#->G0".char_list()
-  position = Int(at) % chars.size
-  if marks.get(Int(choice) % (marks.size + 1)) is some(mark) {
-    chars[position] = mark
-  } else {
-    _ = chars.remove(position)
-  }
-
-  files[0].text = chars.map(c => "{c}").join("")
-  _ = Herd.read(files) catch _ { return }
-}

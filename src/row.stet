@@ -71,6 +71,18 @@ table corner_role(c: Char) -> Role? {
   else               => none
 }
 
+// Whether a corner and a dash start a branch anywhere in the text. In a heading or a label, that's
+// a goat whose line break was lost, and it mustn't be read as a part of a name or a tag.
+pub fn has_branch(text: Str) -> Bool {
+  var is_after_corner = false
+  for c in text.chars {
+    if is_after_corner and is_one_of(c, dash_chars) { return true }
+    is_after_corner = corner_role(c) is not none
+  }
+
+  false
+}
+
 // Returns NAME if the text is `chart NAME`, in any case, and with or without a final colon.
 pub fn chart_name(text: Str) -> Text? {
   words = unicode.words(text)
@@ -103,6 +115,8 @@ fn parse_continuation(text: Str) -> Text {
 }
 
 fn parse_label(text: Str) -> Label {
+  if has_branch(text) { fail Mistake.drawing_in_name }
+
   with_plain_arrows = text.replace("→", "->")
   (goat, after_arrow) = with_plain_arrows.cut_text("->")
   continuation: Text? = if after_arrow is some(target) { parse_continuation(target) } else { none }

@@ -41,6 +41,13 @@ expect parse("/-- A1 Bor > 2") fails :drawing_in_name
 expect parse("/-- A1 ->") fails :no_chart_name
 expect parse("/-- ? -> 2") fails :unknown_goat_continues
 
+test "a second branch on a line isn't read as a part of a tag, a name or a remark" {
+  line = each("  /-- A4/-- A2", "A1/-- A2", "/- A4 Bor /- A2", "\\-- ? /- A3", "┌─ A4┌─ A2")
+  expect parse(line) fails :drawing_in_name
+}
+
+expect label_of("2024/17 Khar/Bor") == Label { tag: "2024/17", name: "Khar/Bor" }
+
 test "any text is read or refused, without a panic" (line: Text) {
   _ = parse(line) catch _ { return }
 }

@@ -1,0 +1,133 @@
+// Makes typing slips in good charts. A slip may be refused, and may leave a chart that says
+// something else, but what's accepted has to be read just as it's typed.
+import ./drawing { Style, draw }
+import ./families { Model, Plan, family_from }
+import ./herd { Herd }
+import ./plain_reader { read_plainly }
+import ./records { ChartFile, Records }
+
+type CharSlip = replaced(Mark) | added(Mark) | left_out
+type LineSlip = lost | doubled | swapped_with_next | joined_to_next
+
+table Mark   | char: Char {
+  space      | ' '
+  newline    | '\n'
+  bar        | '|'
+  slash      | '/'
+  backslash  | '\\'
+  dash       | '-'
+  box_bar    | '│'
+  top_corner | '┌'
+  low_corner | '└'
+  question   | '?'
+  hash       | '#'
+  arrow_head | '>'
+  letter     | 'G'
+  digit      | '0'
+}
+
+fn with_char_slip(text: Str, at: Int, slip: CharSlip) -> Text {
+  var chars = text.char_list()
+  match slip {
+    :replaced(mark) => chars[at] = mark.char
+    :added(mark) => chars.insert(at, mark.char)
+    :left_out => _ = chars.remove(at)
+  }
+
+  chars.map(c => "{c}").join("")
+}
+
+fn with_line_slip(text: Str, at: Int, slip: LineSlip) -> Text {
+  var lines = text.lines().map(line => "{line}") + [""]
+  match slip {
+    :lost => _ = lines.remove(at)
+    :doubled => lines.insert(at, lines[at])
+    :swapped_with_next => lines.swap(at, at + 1)
+    :joined_to_next => {
+      next = lines.remove(at + 1)
+      lines[at].add(next)
+    }
+  }
+
+  lines.join("\n")
+}
+
+// Returns the files with another text in the first.
+fn retyped(take files: List<ChartFile>, text: Str) -> List<ChartFile> {
+  files[0].text = text
+  files
+}
+
+fn facts_of(found: Records) -> List<Text> {
+  goats = found.mentions.map(mention => "{mention.place} {mention.tag}")
+  links = found.links.map(link => "{link.place} {link.parent} {link.role} of {link.child}")
+  (goats + links).sorted()
+}
+
+fn expect_refused_or_read_as_typed(files: [ChartFile]) {
+  // Conflicts and loops mustn't panic, but mustn't hide a misreading either.
+  _ = Herd.read(files) catch _ {}
+  found = records.read(files) catch _ { return }
+  plain = read_plainly(files) catch unreadable { panic("{unreadable.why} in:\n{files[0].text}") }
+  expect (files[0].text, facts_of(found)) == (files[0].text, plain)
+}
+
+test "the plain reader agrees on undamaged charts" (plan: Plan, style: Style) {
+  files = draw(family_from(plan), style).files
+  expect facts_of(records.read(files)) == read_plainly(files)
+}
+
+test "a chart with a wrong character is refused or read as typed" (
+  plan: Plan,
+  style: Style,
+  at: u16,
+  slip: CharSlip,
+) {
+  files = draw(family_from(plan), style).files
+  text = files[0].text
+  expect_refused_or_read_as_typed(
+    retyped(files, with_char_slip(text, Int(at) % text.char_count(), slip))
+  )
+}
+
+test "a chart with a wrong line is refused or read as typed" (
+  plan: Plan,
+  style: Style,
+  at: u16,
+  slip: LineSlip,
+) {
+  files = draw(family_from(plan), style).files
+  text = files[0].text
+  expect_refused_or_read_as_typed(
+    retyped(files, with_line_slip(text, Int(at) % text.lines().size, slip))
+  )
+}
+
+// These are small enough to try every slip in.
+fn each_sample() -> Text {
+  each(
+    "Chart 1\n  /-- G4\n/-- G2 Bor\n|  \\- ?\n|\nG1\n| /- G6\n\\-- -> 2\n\nChart 2\nG3\n \\-- G7\n",
+    "      ┌─ G4\n   ┌─ G2 ┐\n   │     └─ G5\nG1 ┤\n   └─ G3\n\n/- G6\nG3\n",
+  )
+}
+
+fn char_slips(marks: [Mark]) -> List<CharSlip> {
+  marks.map(mark => CharSlip.replaced(mark)) + marks.map(mark => CharSlip.added(mark)) + [:left_out]
+}
+
+test "every slip in a sample is refused or read as typed" {
+  text = each_sample()
+  files: List<ChartFile> = [ChartFile { name: "f", text }]
+  _ = Herd.read(files)
+  for at in 0..text.char_count() {
+    for slip in char_slips(Mark.all) {
+      expect_refused_or_read_as_typed(retyped(files, with_char_slip(text, at, slip)))
+    }
+  }
+
+  for at in 0..text.lines().size {
+    for slip in LineSlip.all {
+      expect_refused_or_read_as_typed(retyped(files, with_line_slip(text, at, slip)))
+    }
+  }
+}
