@@ -131,3 +131,54 @@ test "every slip in a sample is refused or read as typed" {
     }
   }
 }
+
+// The positions of the spaces, bars, corners and dashes that come before each line's label.
+fn positions_in_branches(text: Str) -> List<Int> {
+  drawing_chars = " |│/\\┌└╭╰-─".char_list()
+  var positions = List<Int>(), line_start = 0
+  for line in text.split('\n') {
+    chars = line.char_list()
+    for column, c in chars {
+      if not drawing_chars.has(c) { break }
+      positions.push(line_start + column)
+    }
+
+    line_start += chars.size + 1
+  }
+
+  positions
+}
+
+fn parentage(files: [ChartFile]) -> List<Text> {
+  records.read(files).links.map(link => "{link.parent} {link.role} of {link.child}")
+}
+
+// This needs no model of the notation. It's what a herder would be hurt by.
+test "one slip in drawing a branch never drops a goat or gives it to another kid" (
+  plan: Plan,
+  style: Style,
+  choice: u16,
+) {
+  files = draw(family_from(plan), style).files
+  meant = parentage(files)
+  positions = positions_in_branches(files[0].text)
+  if positions.is_empty() { return }
+
+  at = positions[Int(choice) % positions.size]
+  marks: List<Mark> = [
+    :space,
+    :newline,
+    :bar,
+    :slash,
+    :backslash,
+    :dash,
+    :box_bar,
+    :top_corner,
+    :low_corner,
+  ]
+  for slip in char_slips(marks) {
+    text = with_char_slip(files[0].text, at, slip)
+    found = parentage(retyped(files, text)) catch _ { continue }
+    expect (text, found) == (text, meant)
+  }
+}
