@@ -1,3 +1,5 @@
+import ./plain_reports { percentage_text }
+
 fn over(numerator: u64, halvings: Size) -> Fraction {
   lowest_terms(Nat.from_u64(numerator), halvings)
 }
@@ -15,3 +17,9 @@ expect over(1, 6).percentage() == "about 1.56%"
 expect over(1, 14).percentage() == "about 0.01%"
 expect over(1, 15).percentage() == "less than 0.01%"
 expect over(32_767, 15).percentage() == "more than 99.99%"
+
+test "every chance in 65,536ths has the model's percentage" {
+  for top in 0..65_536 {
+    expect over(u64(top), 16).percentage() == percentage_text((top, 65_536))
+  }
+}

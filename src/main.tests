@@ -1,5 +1,8 @@
 // These tests run the real main on a simulated machine.
 import server/scenarios { CommandResult, run_command, start_command, write_file }
+import ./drawing { Drawing, Style, draw }
+import ./families { Plan, family_from }
+import ./plain_reports { check_report, pair_report }
 
 const bat: [u8] = embed "../examples/bat.txt"
 const oyun: [u8] = embed "../examples/oyun.txt"
@@ -77,6 +80,68 @@ test "a coefficient of 0 comes with its assumptions too" with scenarios {
   with_examples(() => {
     write_file("f", "/-- ? Khar\nA1\n\n/-- ? Khar\nA2\n\\-- A3\n")
     expect run_command("pair A1 A2 f") == CommandResult { stdout }
+  })
+}
+
+test "an ancestor is named by how far back it is, even if it's one of the pair" with scenarios {
+  stdout = """
+    Buck: A4
+    Doe:  A1
+    Inbreeding coefficient of their kids: 1/16 (6.25%)
+
+    Shared ancestors, nearest first:
+    Tag  Name  To the buck    To the doe
+    A4         the same goat  great-grandparent
+    A5         parent         4 generations back
+    A6         grandparent    5 generations back
+
+    These goats' unknown parents were treated as unrelated, so the true coefficient may be higher:
+    Tag  Name  Unknown       Side   Drawn at
+    A4         mother        both   f:3
+    A1         mother        doe's  f:6
+    A5         mother        both   f:2
+    A2         mother        doe's  f:5
+    A6         both parents  both   f:1
+    A3         mother        doe's  f:4
+
+    """
+  with_examples(() => {
+    write_file("f", "    /-- A6\n   /-- A5\n  /-- A4\n /-- A3\n/-- A2\nA1\n")
+    expect run_command("pair A4 A1 f") == CommandResult { stdout }
+  })
+}
+
+// Writes the files, and returns their names as they're given on a command line.
+fn write_charts(drawn: Drawing) -> Text {
+  for file in drawn.files { write_file(file.name, file.text) }
+  drawn.files.map(file => file.name).join(" ")
+}
+
+test "check prints a generated family" (plan: Plan, style: Style) with scenarios {
+  family = family_from(plan)
+  drawn = draw(family, style)
+  scenarios.run(main, autostart: false, () => {
+    expect run_command("check {write_charts(drawn)}")
+      == CommandResult { stdout: check_report(family, drawn) }
+  })
+}
+
+test "pair prints the assessment of any buck and doe in a generated family" (
+  plan: Plan,
+  style: Style,
+  a: u8,
+  b: u8,
+) with scenarios {
+  family = family_from(plan)
+  drawn = draw(family, style)
+
+  // Small numbers are drawn most often, so they choose the youngest goats.
+  (bucks, does) = ((family.size + 1) / 2, family.size / 2)
+  buck = 2 * (bucks - 1 - Int(a) % bucks)
+  doe = 2 * (does - 1 - Int(b) % does) + 1
+  scenarios.run(main, autostart: false, () => {
+    expect run_command("pair G{buck} G{doe} {write_charts(drawn)}")
+      == CommandResult { stdout: pair_report(family, drawn, buck, doe) }
   })
 }
 
