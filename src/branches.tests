@@ -48,6 +48,11 @@ test "a fork can be drawn at the right of a goat" {
   expect traced(drawing) == "A2 father of A1, A5 mother of A2, A3 mother of A1"
 }
 
+// NOTES.md has this as an open question.
+test "a fork needn't line up with its branches, or have both of them" {
+  expect traced("            ┌─ A2\nA1 Хар ┤") == "A2 father of A1"
+}
+
 expect traced("A1") == ""
 expect traced("A1\n\\-- A3") == "A3 mother of A1"
 

@@ -32,3 +32,5 @@ test "an ancestor that's reached twice isn't a loop" {
 test "both kinds of conflict are reported together" {
   expect problems_in("/-- A2\nA1\n\n/-- A3\nA1\n\\-- A2").size == 2
 }
+
+expect read_text("A1\n\nA1 Bor\n\nA1 Khar").name(0) == "Bor"

@@ -183,6 +183,31 @@ test "charts that disagree are refused with 1" with scenarios {
   })
 }
 
+test "a problem outside the pair's ancestry refuses them too, a round at a time" with scenarios {
+  // Each chart is put above those of the later rounds, whose problems have to wait.
+  rounds = [
+    ("\t/-- D2\nD1", "f:1: a tab hides which column a branch is in, so use spaces"),
+    ("/-- -> 9\nC1", "f:1: there's no chart 9"),
+    ("/-- B2\nB1\n\\-- B2", "f:3: B2 is a mother here, but a father at f:1"),
+    ("/-- A1\nA1", "f:1: A1 is its own ancestor: the father of A1 is A1"),
+  ]
+  first = each(0..rounds.size)
+  with_examples(() => {
+    write_file("f", rounds[first..].map(round => round.0).join("\n\n"))
+    expect run_command("pair MN-301 MN-302 bat.txt oyun.txt f")
+      == CommandResult { exit_code: 1, stderr: "{rounds[first].1}\n" }
+  })
+}
+
+test "the problems of all the files are printed together" with scenarios {
+  stderr = "a:2: the bar in column 1 belongs to no branch\nb:1: the file has no charts\n"
+  with_examples(() => {
+    write_file("a", "A1\n|\n")
+    write_file("b", "")
+    expect run_command("check a bat.txt b") == CommandResult { exit_code: 1, stderr }
+  })
+}
+
 test "a wrong command line or a file that can't be read ends with 2" with scenarios {
   with_examples(() => {
     expect run_command("check bat.txt x")

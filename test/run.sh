@@ -29,5 +29,13 @@ expect_text err 'second:1: the father of УБ-1 is УБ-3 here, but УБ-2 at fi
 expect_exit 2 "$PROGRAM" check missing
 expect_text err 'no such file or folder'
 
+# Every write to /dev/full fails, as on a full disk. The unknown parents come last in a report, so
+# one that's cut short mustn't look like a success.
+printf '%s\n' 'УБ-4' > third
+expect_exit 3 sh -c '"$PROGRAM" check first > /dev/full'
+expect_text err 'pedigree: the output is incomplete'
+expect_exit 3 sh -c '"$PROGRAM" pair УБ-1 УБ-4 first third > /dev/full'
+expect_text err 'pedigree: the output is incomplete'
+
 expect_exit 0 "$PROGRAM" --help
 expect_text out usage
