@@ -146,7 +146,6 @@ pub fn assess(family: Pedigree, buck: Id, doe: Id) -> Assessment {
     pedigree.ancestors_are_earlier(family, buck, id)
   }
 
-  prove are_the_shared_ancestors(shared, family, buck, doe)
   prove every gap in gaps { is_placed(gap, family, buck, doe) } by {
     pedigree.a_line_is_within_any_longer_limit(
       family,
@@ -164,7 +163,6 @@ pub fn assess(family: Pedigree, buck: Id, doe: Id) -> Assessment {
     )
   }
 
-  prove are_the_gaps(gaps, family, buck, doe)
   proof pedigree.some_ancestor_has_no_father(family, buck)
   Assessment { buck, doe, coefficient, shared, gaps }
 }

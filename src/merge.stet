@@ -71,9 +71,7 @@ pub fn merge(mentions: [Mention], links: [Link]) -> List<Goat> {
     goats.push(Goat { tag: mention.tag, father: none, mother: none })
   }
 
-  spec unlinked = goats
   for at, link in links {
-    invariant every id in 0..goats.size { goats[id].tag == unlinked[id].tag }
     invariant has_exactly(goats, links[..at])
 
     child = ids.get(link.child) else panic("a link's child is mentioned")

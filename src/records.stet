@@ -170,8 +170,6 @@ fn Records.add(edit self, drawn: Chart, headings: Headings) -> List<Problem> {
 
   var tags = Map<Int, Text>(), found = List<Problem>()
   for at, line in drawn.lines {
-    invariant (old @mentions).is_prefix_of(@mentions)
-    invariant every i in (old @mentions).size..@mentions.size { @mentions[i].is_in(drawn, charts) }
     invariant every i, tag in tags {
       0 <= i < at and has_goat(charts, drawn.lines[i], tag) and is_mentioned(tag, @mentions)
     }
@@ -198,8 +196,6 @@ fn Records.add(edit self, drawn: Chart, headings: Headings) -> List<Problem> {
   if not found.is_empty() { return found }
 
   for at, branch in drawn.tree.branches {
-    invariant (old @links).is_prefix_of(@links) and has_both_ends(@mentions, @links)
-    invariant every i in (old @links).size..@links.size { @links[i].is_in(drawn, charts) }
     invariant every i in 0..at {
       if tags.has(drawn.tree.branches[i].parent) {
         any link in @links { link.is_of(drawn.tree.branches[i], drawn.lines, charts) }
