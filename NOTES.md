@@ -4,6 +4,7 @@
 - **How are the charts typed?** The spec has no sample, so the notation in README.md is ours. It should be tried on a herder's real charts.
 - **Can a goat with no tag have known parents?** Only tags may merge goats, so an untagged goat that's drawn twice would count as two, and hide a relationship. For now its parents are refused, and the message says to make up a tag.
 - **Is a tag unique across herds?** We take it to be. If two herders both have a goat 17, they need prefixes. A tag that's drawn with two names gets a warning.
+- **Should a fork at a goat's right have to line up with its branches?** For now it's only decoration, so that charts typed in a proportional font are accepted. A branch belongs to the goat on the line where it ends, however far to the right of that goat it is. So if a goat's whole line is lost, its parent may pass to its kid unnoticed. Insisting on the fork's column would catch that, in charts that have forks.
 
 ## Rules that must always hold
 1. A goat gets the father drawn above it and the mother drawn below it. A branch or a continuation that leads nowhere is refused, and never guessed at.
@@ -18,10 +19,12 @@
 - A problem anywhere in the given files refuses them all, even if it's outside the pair's ancestry.
 - Problems come in rounds: drawings, then continuations, then conflicts, then loops. A run reports only the first broken branch of each chart, and only one loop.
 - A bar that belongs to no branch is refused, since a parent's line may have been lost. So is a file with no charts.
+- A corner with a dash after it, such as `/-`, is refused in a heading, a tag, a name or a remark, since it's probably a goat whose line break was lost.
 - The goat that a chart starts from needs a tag, and can't have a continuation.
 - Chart names are matched exactly, and can't repeat within a file. A continuation looks in its own file first, and only then for another file's chart with that name and tag.
 - A pair is refused if it's one goat twice, if the buck is recorded as a mother, or if the doe is recorded as a father.
 - If one of the pair descends from the other, that other is listed as a shared ancestor. So are all the ancestors of a shared ancestor, even if they add nothing to the coefficient.
+- Shared ancestors are in order of the sum of their distances from the pair, and unknown parents of their distance from the nearer of the pair. Ties are in the order in which the goats are first drawn.
 - A goat is shown with the first name that it's drawn with.
 - The percentage is rounded half up to two places, and says "about" if it was rounded. Only an exact 0 is shown as 0%.
 - Warnings are a part of the report on standard output, and don't change the exit code.

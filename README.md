@@ -52,8 +52,9 @@ MN-202 Saran
 ```
 
 - **Goats.** Each goat has its own line, with its tag and then its name, if it has one. A tag has a
-  digit and no spaces, and may have letters of any alphabet and `- / . _`. Tags have to match exactly
-  to merge. You get a warning if two look alike, or if one is drawn with two names.
+  digit and no spaces, and may have letters of any alphabet and `- / . _`, but not `/-`, which
+  starts a branch. Tags have to match exactly to merge. You get a warning if two look alike, or if
+  one is drawn with two names.
 - **Branches.** A father's starts with `/--` above his kid, and a mother's with `\--` below. Where
   other lines come between, put a `|` on each, in the column of the `/` or `\`. Indent with spaces.
 - **Unknown parents.** Write `?`, with a remark if you like, or leave the branch out. Another chart
@@ -74,22 +75,43 @@ MN-302 Tsetseg┤
 ```
 
 ## What's proved, and what's tested
-These are proved, starting from the tags and parents that were read from the charts:
-- There's exactly one goat for each tag. Merging keeps every recorded parent and adds none.
-- Accepted charts never give a goat two fathers or two mothers, or make it both a father and a
-  mother. Such a conflict is only reported if there is one.
-- No goat in an accepted pedigree is its own ancestor.
-- The coefficient is in lowest terms, and equals the textbook recursive definition of the pair's
+The proofs start once each file has been split into charts, and each line into its bars, its corner
+and its label. They stop at the result that's handed over to be worded. These are proved:
+- **Branches.** Each goat with a corner goes to the kid that its bars lead to, down from a father
+  and up from a mother. No goat or bar is left over, and no kid gets a second father or mother. A
+  drawing's branches are only refused if they can't be read in that way.
+- **Continuations.** One is only accepted if it leads to a chart of that name that starts from that
+  goat. That chart is in the same file if there's one there, and otherwise the tag is written out.
+- **Merging.** There's exactly one goat for each tag that's drawn. Every drawn parent is kept, apart
+  from a `?`, and none is added.
+- **Conflicts.** Accepted charts never give a goat two fathers or two mothers, or make it both a
+  father and a mother, and no goat is its own ancestor. Once their branches and continuations have
+  been followed, charts are only refused for a real conflict or a real loop, and each problem is
+  reported at a line that's part of it.
+- **The pair.** It's refused just when it's one goat twice, a tag isn't drawn, the buck is recorded as
+  a mother or the doe as a father. Otherwise the result is for the two tags that were given.
+- **The coefficient** is in lowest terms, and equals the textbook recursive definition of the pair's
   kinship, with unknown parents unrelated. It's below 1, and is 0 just when no ancestor is shared.
-- The shared ancestors that are found are exactly the goats that both of the pair descend from,
-  and one of the pair itself if the other descends from it.
-- The unknown parents that are found are exactly those of the pair and of their ancestors.
+- **The shared ancestors** are exactly the goats that both of the pair descend from, and one of the
+  pair itself if the other descends from it. Each comes once, with its shortest distance from the
+  buck and from the doe, and they're in order of the sum of those two.
+- **The unknown parents** are exactly those of the pair and of their ancestors, and there's always at
+  least one. Each goat that lacks a parent comes once, with its side, and the nearest come first.
+
+These are only tested, with examples:
+- Reading the command line and the files, the exit codes, the warnings and the wording of problems.
 
 These are only tested, with examples and against slow models on generated families:
-- Reading the drawings and following the continuations.
-- That a reported loop is a real one, and that good charts are accepted.
+- Splitting a file into charts and reading each line, and that good charts get through those steps
+  and their continuations. The generated charts span several files, in both styles of drawing.
+- That a chart with a typing slip is either refused or read just as it's typed, and that one wrong
+  space, bar, corner or dash in a branch never drops a goat or gives it to another kid.
 - That the textbook definition matches a count of all the ways that genes can be inherited.
-- How far back each ancestor is, the percentage, the warnings, and the printing of the reports.
+- The printed reports, word for word, with their names, places, percentages and order of ties.
+
+It isn't proved that every run finishes, or that none stops at one of the program's own run-time
+checks, such as that a branch never leads to an unknown goat. No test has made one fail. And a slip
+that leaves a good chart, such as a lost line, can only be caught if another chart disagrees.
 
 There's no limit on size. A pedigree of 260,000 mostly unrelated goats takes about a second. In a
 closed herd, time and memory grow with the square of its size: 20 generations of 500 goats take a
