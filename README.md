@@ -78,8 +78,8 @@ MN-302 Tsetseg┤
 The proofs start once each file has been split into charts, and each line into its bars, its corner
 and its label. They stop at the result that's handed over to be worded. These are proved:
 - **Branches.** Each goat with a corner goes to the kid that its bars lead to, down from a father
-  and up from a mother. No goat or bar is left over, and no kid gets a second father or mother. A
-  drawing's branches are only refused if they can't be read in that way.
+  and up from a mother. No goat or bar is left over, no kid gets a second father or mother, and a
+  `?` gets neither. A drawing's branches are only refused if they can't be read in that way.
 - **Continuations.** One is only accepted if it leads to a chart of that name that starts from that
   goat. That chart is in the same file if there's one there, and otherwise the tag is written out.
 - **Merging.** There's exactly one goat for each tag that's drawn. Every drawn parent is kept, apart
@@ -110,8 +110,8 @@ These are only tested, with examples and against slow models on generated famili
 - The printed reports, word for word, with their names, places, percentages and order of ties.
 
 It isn't proved that every run finishes, or that none stops at one of the program's own run-time
-checks, such as that a branch never leads to an unknown goat. No test has made one fail. And a slip
-that leaves a good chart, such as a lost line, can only be caught if another chart disagrees.
+checks, such as that a branch never leads to an unknown goat. No tested chart makes one fail. And a
+slip that leaves a good chart, such as a lost line, can only be caught if another chart disagrees.
 
 There's no limit on size. A pedigree of 260,000 mostly unrelated goats takes about a second. In a
 closed herd, time and memory grow with the square of its size: 20 generations of 500 goats take a
