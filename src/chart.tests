@@ -29,6 +29,11 @@ test "a branch on a heading's line isn't read as a part of the chart's name" {
     .starts_with("f:1: the name has part of a drawing in it")
 }
 
+test "a corner with no dash is refused, since it would vanish with its line break" {
+  expect summary("Chart 1\n  {each("/", "┌")} A2\nA1")
+    == "f:2: start a father's branch with /-- and a mother's with \\--"
+}
+
 expect summary("Chart 2024/17 -- Bat's\nA1") == "2024/17 -- Bat's=A1"
 expect summary("# nothing\n\n") == "f:1: the file has no charts"
 expect summary("Chart 1\nA1\nChart 1\nA2") == "f:3: there's already a chart 1, on line 1"
