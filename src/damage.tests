@@ -153,6 +153,18 @@ fn parentage(files: [ChartFile]) -> List<Text> {
   records.read(files).links.map(link => "{link.parent} {link.role} of {link.child}")
 }
 
+const branch_marks: List<Mark> = [
+  :space,
+  :newline,
+  :bar,
+  :slash,
+  :backslash,
+  :dash,
+  :box_bar,
+  :top_corner,
+  :low_corner,
+]
+
 // This needs no model of the notation. It's what a herder would be hurt by.
 test "one slip in drawing a branch never drops a goat or gives it to another kid" (
   plan: Plan,
@@ -165,20 +177,27 @@ test "one slip in drawing a branch never drops a goat or gives it to another kid
   if positions.is_empty() { return }
 
   at = positions[Int(choice) % positions.size]
-  marks: List<Mark> = [
-    :space,
-    :newline,
-    :bar,
-    :slash,
-    :backslash,
-    :dash,
-    :box_bar,
-    :top_corner,
-    :low_corner,
-  ]
-  for slip in char_slips(marks) {
+  for slip in char_slips(branch_marks) {
     text = with_char_slip(files[0].text, at, slip)
     found = parentage(retyped(files, text)) catch _ { continue }
     expect (text, found) == (text, meant)
+  }
+}
+
+// Slips find the ways of typing a branch that are accepted, though README.md doesn't give them.
+test "however a branch is typed, a lost line break never drops its goat" {
+  sample = "Chart 1\n  /- G4\n/- G2 Bor\nG1\n\\- G3\n\nChart 2\n  ╭─ G6\n┌─ G8\nG3\n└─ G7\n"
+  files: List<ChartFile> = [ChartFile { name: "f", text: sample }]
+  meant = parentage(files)
+  for at in positions_in_branches(sample) {
+    for slip in char_slips(branch_marks) {
+      accepted = with_char_slip(sample, at, slip)
+      _ = parentage(retyped(files, accepted)) catch _ { continue }
+      for line in 0..accepted.lines().size {
+        text = with_line_slip(accepted, line, :joined_to_next)
+        found = parentage(retyped(files, text)) catch _ { continue }
+        expect (text, found) == (text, meant)
+      }
+    }
   }
 }
