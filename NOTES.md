@@ -19,6 +19,7 @@
 - A problem anywhere in the given files refuses them all, even if it's outside the pair's ancestry.
 - Problems come in rounds: drawings, then continuations, then conflicts, then loops. A run reports only the first broken branch of each chart, and only one loop.
 - A bar that belongs to no branch is refused, since a parent's line may have been lost. So is a file with no charts.
+- A branch's corner needs at least one dash after it.
 - A corner with a dash after it, such as `/-`, is refused in a heading, a tag, a name or a remark, since it's probably a goat whose line break was lost.
 - The goat that a chart starts from needs a tag, and can't have a continuation.
 - Chart names are matched exactly, and can't repeat within a file. A continuation looks in its own file first, and only then for another file's chart with that name and tag.

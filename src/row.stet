@@ -149,7 +149,11 @@ fn parse_node(text: Str, column: Int) -> Node? {
     return Node { column, role: none, label: parse_label(text) }
   }
 
-  (_, label) = unicode.split_prefix_where(text[first.utf8_size()..], c => is_one_of(c, dash_chars))
+  (dashes, label) =
+    unicode.split_prefix_where(text[first.utf8_size()..], c => is_one_of(c, dash_chars))
+
+  // Without a dash, `has_branch` couldn't find this branch if its line break were lost.
+  if dashes.is_empty() { fail Mistake.unknown_corner }
   Node { column, role, label: parse_label(label) }
 }
 
