@@ -46,6 +46,10 @@ test "a second branch on a line isn't read as a part of a tag, a name or a remar
   expect parse(line) fails :drawing_in_name
 }
 
+test "dashes that are drawn from a tag aren't read as a part of it" {
+  expect parse(each("/-- A2--┤", "/-- A2-- +", "/-- A2--> 2", "/-- A2----A4")) fails _
+}
+
 expect label_of("2024/17 Khar/Bor") == Label { tag: "2024/17", name: "Khar/Bor" }
 
 test "any text is read or refused, without a panic" (line: Text) {
