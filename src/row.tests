@@ -50,6 +50,18 @@ test "dashes that are drawn from a tag aren't read as a part of it" {
   expect parse(each("/-- A2--┤", "/-- A2-- +", "/-- A2--> 2", "/-- A2----A4")) fails _
 }
 
+test "whatever is drawn after a tag, the line is refused or has just that tag" {
+  marks = ["", " ", "-", "+", "|", ">", "─", "┤", "┐", "│", "→"]
+  drawn = "{each(marks)}{each(marks)}{each(marks)}"
+  for next in ["", " Bor", " 2", "A4"] {
+    // These are tags in their own right.
+    if next == "A4" and (drawn == "" or drawn == "-") { continue }
+
+    label = label_of("/-- A2{drawn}{next}") catch _ { continue }
+    expect label.tag == "A2"
+  }
+}
+
 expect label_of("2024/17 Khar/Bor") == Label { tag: "2024/17", name: "Khar/Bor" }
 
 test "any text is read or refused, without a panic" (line: Text) {
