@@ -29,6 +29,7 @@ pub type Mistake =
   | unknown_corner
   | no_goat
   | bad_tag(Text)
+  | drawing_in_tag(Text)
   | drawing_in_name
   | no_chart_name
   | unknown_goat_continues
@@ -41,6 +42,8 @@ pub fn Mistake.message(self) -> Text {
     :no_goat => "the branch has no goat on it; write ? if the parent is unknown"
     :bad_tag(word) => "\"{word}\" isn't an ear tag, which has a digit, and otherwise only letters "
       + "and - / . _; write the tag before the name, or ? if the goat is unknown"
+    :drawing_in_tag(word) => "\"{word}\" has part of a drawing in it; put a space after the tag, "
+      + "and each goat on its own line"
     :drawing_in_name => "the name has part of a drawing in it; put each goat on its own line, and "
       + "write a continuation as -> chart NAME"
     :no_chart_name => "the arrow doesn't say which chart continues this goat"
@@ -137,6 +140,8 @@ fn parse_label(text: Str) -> Label {
     return Label { name }
   }
 
+  // A fork or an arrow that touches a tag would otherwise make it another goat's.
+  if words[0].contains("--") or words[0].ends_with("-") { fail Mistake.drawing_in_tag(words[0]) }
   if not is_tag(words[0]) { fail Mistake.bad_tag(words[0]) }
   Label { tag: words[0], name, continuation }
 }

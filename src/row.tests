@@ -47,7 +47,9 @@ test "a second branch on a line isn't read as a part of a tag, a name or a remar
 }
 
 test "dashes that are drawn from a tag aren't read as a part of it" {
-  expect parse(each("/-- A2--┤", "/-- A2-- +", "/-- A2--> 2", "/-- A2----A4")) fails _
+  expect parse(
+    each("/-- A2--┤", "/-- A2-- +", "/-- A2--> 2", "/-- A2----A4")
+  ) fails :drawing_in_tag(_)
 }
 
 test "whatever is drawn after a tag, the line is refused or has just that tag" {
