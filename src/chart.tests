@@ -16,6 +16,11 @@ test "comments, a byte-order mark and Windows line ends are ignored" {
   expect summary("\u{feff}Chart 1\r\n  /-- A2\r\n  # from memory\r\nA1\r\n") == "1=A1"
 }
 
+test "a comment doesn't hide a line that follows another kind of line break" {
+  expect summary("# from memory{each("\r", "\u{2028}")}  /-- A2\nA1")
+    == "f:1: the line has a control character"
+}
+
 test "every line that can't be read is reported" {
   expect summary("  /--\nA1\n  \\--\n\nChart 2\n") == """
     f:1: the branch has no goat on it; write ? if the parent is unknown
