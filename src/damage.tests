@@ -201,3 +201,21 @@ test "however a branch is typed, a lost line break never drops its goat" {
     }
   }
 }
+
+test "another kind of line break, after any kind of line, never drops a goat" {
+  sample =
+    "# Bat's\nChart 1\n  # sold\n/- G2\n|\nG1 Bor\n# bought\n\\- -> 2\n\nChart 2:\n/- ? lost\nG3\n"
+      + "# and\n\n# also\nG4\n\\- G5\n"
+  files: List<ChartFile> = [ChartFile { name: "f", text: sample }]
+  meant = parentage(files)
+
+  // These are all the others that Unicode has.
+  line_break = each("\r", "\u{b}", "\u{c}", "\u{85}", "\u{2028}", "\u{2029}")
+  for at, byte in sample.bytes {
+    if byte != '\n' { continue }
+
+    text = sample[..at] + line_break + sample[at + 1..]
+    found = parentage(retyped(files, text)) catch _ { continue }
+    expect (text, found) == (text, meant)
+  }
+}
