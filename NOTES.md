@@ -21,6 +21,7 @@
 - A bar that belongs to no branch is refused, since a parent's line may have been lost. So is a file with no charts.
 - A branch's corner needs at least one dash after it.
 - A corner with a dash after it, such as `/-`, is refused in a heading, a tag, a name or a remark, since it's probably a goat whose line break was lost.
+- Lines end with LF or CR LF. Any other line break or control character in a line is refused, even in a comment, apart from a tab after the indent.
 - The goat that a chart starts from needs a tag, and can't have a continuation.
 - Chart names are matched exactly, and can't repeat within a file. A continuation looks in its own file first, and only then for another file's chart with that name and tag.
 - A pair is refused if it's one goat twice, if the buck is recorded as a mother, or if the doe is recorded as a father.

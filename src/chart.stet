@@ -26,6 +26,12 @@ pub fn Chart.root_tag(self) -> Text {
 // The lines of one chart, before they're read.
 data Block { name: Text?, place: Place, lines: List<(Place, Text)> = [] }
 
+// A control character may be a line break in the herder's editor, with a goat after it. So a
+// comment that has one is read as a line of a drawing, which reports it.
+fn is_comment(content: Str) -> Bool {
+  content.starts_with("#") and not row.has_control_character(content)
+}
+
 // A heading with a mistake in it is read as a line of a drawing, which reports the mistake.
 fn heading_name(line: Str) -> Text? {
   name = try row.chart_name(line)
@@ -38,7 +44,7 @@ fn split_blocks(file: Str, text: Str) -> List<Block> {
   for at, line in text.trim_prefix("\u{feff}").lines() {
     place = Place { file, line: at + 1 }
     content = unicode.trim(line)
-    if content.starts_with("#") { continue }
+    if is_comment(content) { continue }
 
     if content.is_empty() {
       if is_open and not blocks[blocks.size - 1].lines.is_empty() { is_open = false }
