@@ -39,6 +39,13 @@ test "a continuation only leads to another file by a matching tag" {
 expect summary("  /-- A2 -> 2\nA1\n  \\-- -> 3")
   == "a:1: there's no chart 2\na:3: there's no chart 3"
 
+test "an arrow that repeats a heading's name doesn't lead to another chart" {
+  expect summary("/-- -> chart 2 +\nA1\nChart 2\nA2\nChart 2 +\nA4")
+    == "a:5: there's already a chart 2, on line 3"
+}
+
+expect summary("/-- -> chart 2\nA1\nChart 2 :\nA2") == "a:1 A2 father of A1"
+
 test "a chart that can't be read isn't also called missing" {
   expect summary("  /-- B2 -> 2\nA1", "Chart 2\nB2\n|")
     == "b:3: the bar in column 1 belongs to no branch"
