@@ -46,6 +46,18 @@ test "an arrow that repeats a heading's name doesn't lead to another chart" {
 
 expect summary("/-- -> chart 2\nA1\nChart 2 :\nA2") == "a:1 A2 father of A1"
 
+test "an arrow leads to the chart whose name it repeats, however that's spelled" {
+  pieces = ["", " ", "b", ":", "-", " +", " |", "┤", "→", " chart"]
+  name = "2{each(pieces)}{each(pieces)}"
+  charts = "/-- -> chart {name}\nA1\nChart {name}{each("", ":")}\nA2\n"
+  expect summary(charts) == "a:1 A2 father of A1"
+
+  // Names that are too much alike may be refused, but never mixed up.
+  expect ["a:1 A2 father of A1", "a:5: there's already a chart 2, on line 3"].has(
+    summary("{charts}Chart 2\nA4")
+  )
+}
+
 test "a chart that can't be read isn't also called missing" {
   expect summary("  /-- B2 -> 2\nA1", "Chart 2\nB2\n|")
     == "b:3: the bar in column 1 belongs to no branch"
