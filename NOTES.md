@@ -23,7 +23,7 @@
 - A corner with a dash after it, such as `/-`, is refused in a heading, a tag, a name or a remark, since it's probably a goat whose line break was lost.
 - Lines end with LF or CR LF. Any other line break or control character in a line is refused, even in a comment, apart from a tab after the indent.
 - The goat that a chart starts from needs a tag, and can't have a continuation.
-- Chart names are matched exactly, and can't repeat within a file. A continuation looks in its own file first, and only then for another file's chart with that name and tag.
+- Chart names are matched exactly, apart from their spacing, a final colon or fork, and `→` for `->`. They can't repeat within a file. A continuation looks in its own file first, and only then for another file's chart with that name and tag.
 - A pair is refused if it's one goat twice, if the buck is recorded as a mother, or if the doe is recorded as a father.
 - If one of the pair descends from the other, that other is listed as a shared ancestor. So are all the ancestors of a shared ancestor, even if they add nothing to the coefficient.
 - Shared ancestors are in order of the sum of their distances from the pair, and unknown parents of their distance from the nearer of the pair. Ties are in the order in which the goats are first drawn.

@@ -37,10 +37,11 @@ fn Typed.label(self) -> (Text?, Text?) {
   (goat, arrow) = text.cut_text("->")
   tag = goat.words().first_where(word => word.trim_chars(fork_marks) != "")
   target = (arrow else "").words().first_where(word => word.lower_ascii() != "chart")
-  (tag.map(word => "{word}"), target.map(word => "{word.trim_suffix(":")}"))
+  (tag.map(word => "{word}"), target.map(word => "{word.trim_chars(name_padding)}"))
 }
 
 const fork_marks = ascii_set("-+|")
+const name_padding = ascii_set(" :")
 
 fn sheets_of(file: ChartFile) -> List<Sheet> {
   var sheets: List<Sheet> = [Sheet { file: file.name, name: none }]
@@ -56,7 +57,7 @@ fn sheets_of(file: ChartFile) -> List<Sheet> {
     }
 
     if text.trim().lower_ascii().starts_with("chart ") {
-      sheets.push(Sheet { file: file.name, name: text.trim()[6..].trim().trim_suffix(":") })
+      sheets.push(Sheet { file: file.name, name: text.trim()[6..].trim_chars(name_padding) })
     } else if not text.is_blank() {
       sheets[sheets.size - 1].lines.push(Typed { number: at + 1, chars, start })
     } else if not sheets[sheets.size - 1].lines.is_empty() {

@@ -86,11 +86,15 @@ pub fn has_branch(text: Str) -> Bool {
   false
 }
 
-// Returns NAME if the text is `chart NAME`, in any case, and with or without a final colon.
+fn with_plain_arrows(text: Str) -> Text { text.replace("→", "->") }
+
+// Returns NAME if the text is `chart NAME`, in any case, and with or without a final colon or fork.
+// Headings and arrows both get their names here, so that they can't disagree.
 pub fn chart_name(text: Str) -> Text? {
-  words = unicode.words(text)
+  (before_colon, _) = unicode.split_suffix_where(text, c => c.is_space() or c == ':')
+  words = label_words(before_colon)
   if words.size < 2 or not words[0].equals_no_case_ascii("chart") { return none }
-  words[1..].join(" ").trim_suffix(":")
+  with_plain_arrows(words[1..].join(" "))
 }
 
 pub fn has_control_character(text: Str) -> Bool {
@@ -112,16 +116,14 @@ fn label_words(text: Str) -> List<Str> {
 }
 
 fn parse_continuation(text: Str) -> Text {
-  words = label_words(text).join(" ")
-  if words.is_empty() { fail Mistake.no_chart_name }
-  chart_name(words) else words
+  chart_name(text) else chart_name("chart {text}") else fail Mistake.no_chart_name
 }
 
 fn parse_label(text: Str) -> Label {
   if has_branch(text) { fail Mistake.drawing_in_name }
 
-  with_plain_arrows = text.replace("→", "->")
-  (goat, after_arrow) = with_plain_arrows.cut_text("->")
+  plain = with_plain_arrows(text)
+  (goat, after_arrow) = plain.cut_text("->")
   continuation: Text? = if after_arrow is some(target) { parse_continuation(target) } else { none }
   words = label_words(goat)
   if words.is_empty() {
