@@ -17,6 +17,19 @@ test "tags that differ only in their alphabet" {
   ]
 }
 
+test "a letter that's typed for a digit" {
+  tag = each("MN-1O1", "MN-l01")
+  expect warnings_for("MN-101", tag) == [
+    "b:1: {tag} looks like MN-101 at a:1 (one has a letter for a digit), but they count as two goats",
+  ]
+}
+
+test "the alphabet is blamed in any case, but not if both tags are Cyrillic" {
+  expect warnings_for("xo-7", "хо-7")[0].contains("they differ in Cyrillic and Latin letters")
+  expect warnings_for("У-7", "Ү-7")
+    == ["b:1: Ү-7 looks like У-7 at a:1, but they count as two goats"]
+}
+
 test "tags that are plainly different" {
   (first, second) = each(("MN-10", "MN-1"), ("MN-10", "MN-100"), ("1-12", "11-2"), ("A0", "0A"))
   expect warnings_for(first, second).is_empty()
