@@ -30,8 +30,28 @@ test "the alphabet is blamed in any case, but not if both tags are Cyrillic" {
     == ["b:1: Ү-7 looks like У-7 at a:1, but they count as two goats"]
 }
 
+// The characters of each group are easily typed or read for each other.
+const twins: List<Text> = [
+  "0OoОо０", "1Il１", "3Зз", "7７᠗", "AaАаＡ", "BВ", "CcСс", "EeЕе", "HН", "KkКк", "MМ", "PpРр",
+  "TТ", "XxХх", "YyУуҮү",
+]
+
+test "any character's twin gets one warning, wherever it is in a tag" {
+  chars = twins[each(0..twins.size)].char_list()
+  (before, after) =
+    each(("", "5"), ("N-", "5"), ("N-5", "5"), ("N5", ""), ("N", "N-5"), ("N", "-5"))
+  for a in chars {
+    for b in chars {
+      (first, second) = ("{before}{a}{after}", "{before}{b}{after}")
+      expect (first, second, warnings_for(first, second).size)
+        == (first, second, if a == b { 0 } else { 1 })
+    }
+  }
+}
+
 test "tags that are plainly different" {
-  (first, second) = each(("MN-10", "MN-1"), ("MN-10", "MN-100"), ("1-12", "11-2"), ("A0", "0A"))
+  (first, second) =
+    each(("MN-10", "MN-1"), ("MN-10", "MN-100"), ("1-12", "11-2"), ("A0", "0A"), ("MO7", "M7"))
   expect warnings_for(first, second).is_empty()
 }
 
