@@ -2,6 +2,7 @@
 // shared ancestor or invent one, and nothing else would show it.
 import unicode
 import ./herd { Herd }
+import ./merge { Id }
 import ./problems { Problem }
 
 // Cyrillic capitals, and the Latin ones that look the same.
@@ -12,14 +13,28 @@ fn as_latin(c: Char) -> Char {
   if cyrillic.char_list().find(c) is some(at) { Char(latin[at]) } else { c }
 }
 
+// Returns a tag in capitals, with Latin letters and Western digits wherever they can stand in.
+fn plain_form(tag: Str) -> Text {
+  var plain = ""
+  for c in unicode.upper(unicode.nfkc(tag)).chars {
+    if unicode.digit_value(c) is some(digit) {
+      plain.add_int(digit)
+    } else {
+      plain.push_char(as_latin(c))
+    }
+  }
+
+  plain
+}
+
 // Returns a tag's runs of letters and of digits, whatever their case, alphabet and leading zeros.
-fn appearance(tag: Str) -> List<Text> {
+fn runs_of(tag: Str) -> List<Text> {
   var runs = List<Text>()
-  for part in unicode.split_where(unicode.upper(tag), c => c is '-' | '/' | '.' | '_') {
+  for part in unicode.split_where(plain_form(tag), c => c is '-' | '/' | '.' | '_') {
     for chars in part.char_list().chunks_by(unicode.is_digit) {
       var run = ""
       for c in chars {
-        if c != '0' or not run.is_empty() { run.push_char(as_latin(c)) }
+        if c != '0' or not run.is_empty() { run.push_char(c) }
       }
 
       runs.push(run)
@@ -29,15 +44,38 @@ fn appearance(tag: Str) -> List<Text> {
   runs
 }
 
+// Returns a tag with a digit for each letter that looks like one. This isn't a part of `runs_of`,
+// where the O of MO7 would be dropped as a leading zero.
+fn shape_of(tag: Str) -> Text {
+  plain_form(tag.replace("l", "1")).replace("I", "1").replace("O", "0").replace("З", "3")
+}
+
+fn is_cyrillic(c: Char) -> Bool { unicode.script(c) is :cyrillic }
+
+// Points out a difference between two tags that's hard to see.
+fn hint_for(a: Str, b: Str) -> Str {
+  (left, right) = (a.char_list(), b.char_list())
+  if plain_form(a) == plain_form(b) and left.map(is_cyrillic) != right.map(is_cyrillic) {
+    " (they differ in Cyrillic and Latin letters)"
+  } else if shape_of(a) == shape_of(b)
+      and left.map(unicode.is_digit) != right.map(unicode.is_digit) {
+    " (one has a letter for a digit)"
+  } else {
+    ""
+  }
+}
+
 fn similar_tags(goats: Herd) -> List<Problem> {
-  var firsts = Map<List<Text>, Int>(), found = List<Problem>()
+  var by_runs = Map<List<Text>, Id>(), by_shape = Map<Text, Id>(), found = List<Problem>()
   for id, goat in goats.pedigree.goats {
-    first = firsts.get_or_insert(appearance(goat.tag), id)
+    first = min(
+      by_runs.get_or_insert(runs_of(goat.tag), id),
+      by_shape.get_or_insert(shape_of(goat.tag), id),
+    )
     if first == id { continue }
 
     other = goats.mentions(first)[0]
-    is_same_to_the_eye = goat.tag.char_list().map(as_latin) == other.tag.char_list().map(as_latin)
-    hint = if is_same_to_the_eye { " (they differ in Cyrillic and Latin letters)" } else { "" }
+    hint = hint_for(goat.tag, other.tag)
     message =
       "{goat.tag} looks like {other.tag} at {other.place}{hint}, but they count as two goats"
     found.push(Problem { place: goats.mentions(id)[0].place, message })
