@@ -36,6 +36,13 @@ test "check lists the merged goats" with scenarios {
   })
 }
 
+test "a file that's named twice doesn't make its goats look repeated" with scenarios {
+  with_examples(() => {
+    expect run_command("check bat.txt bat.txt").stdout
+      .starts_with("Read 2 charts with no conflicts: 6 goats, 1 drawn in several places.")
+  })
+}
+
 test "pair gives the coefficient, the shared ancestors and the assumptions" with scenarios {
   stdout = """
     Buck: MN-301 Altai
