@@ -43,6 +43,24 @@ test "a file that's named twice doesn't make its goats look repeated" with scena
   })
 }
 
+test "naming a file again, by any path, changes nothing" with scenarios {
+  again = each("bat.txt", "./bat.txt", "oyun.txt f", "f ./f copy")
+  command = each("check", "pair MN-301 MN-302")
+  with_examples(() => {
+    write_file("f", each("MN-101 Bor", "/-- MN-103\nMN-201", "|"))
+    write_file("copy", bat)
+    once = "{command} bat.txt oyun.txt f copy"
+    expect run_command("{once} {again}") == run_command(once)
+  })
+}
+
+test "a copy of a file is another file" with scenarios {
+  with_examples(() => {
+    write_file("copy", bat)
+    expect run_command("check bat.txt copy").stdout.contains("bat.txt:3, copy:3\n")
+  })
+}
+
 test "pair gives the coefficient, the shared ancestors and the assumptions" with scenarios {
   stdout = """
     Buck: MN-301 Altai
