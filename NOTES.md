@@ -17,6 +17,7 @@
 
 ## Other rules
 - A problem anywhere in the given files refuses them all, even if it's outside the pair's ancestry.
+- A file that's named twice, by any path, counts once. A copy of it is another file.
 - Problems come in rounds: drawings, then continuations, then conflicts, then loops. A run reports only the first broken branch of each chart, and only one loop.
 - A bar that belongs to no branch is refused, since a parent's line may have been lost. So is a file with no charts.
 - A branch's corner needs at least one dash after it.

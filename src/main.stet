@@ -21,10 +21,14 @@ type Files = List<cli.File> where it.size > 0
 
 Command is cli.Cli
 
+// A file that's named again is left out. Its text has to match too, since some disks give several
+// files one number, and no chart may be lost that way.
 fn read_herd(files: Files) -> Herd {
-  var texts = List<ChartFile>()
+  var texts = List<ChartFile>(), seen = Set<((Int, Int)?, Text)>()
   for file in files {
-    texts.push(ChartFile { name: file.text(), text: io.read_text(file.path()) })
+    text = io.read_text(file.path())
+    identity = io.stat(file.path()).map(stat => (stat.device, stat.inode))
+    if seen.add((identity, text)) { texts.push(ChartFile { name: file.text(), text }) }
   }
 
   Herd.read(texts)
