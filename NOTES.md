@@ -4,7 +4,11 @@
 - **How are the charts typed?** The spec has no sample, so the notation in README.md is ours. It should be tried on a herder's real charts.
 - **Can a goat with no tag have known parents?** Only tags may merge goats, so an untagged goat that's drawn twice would count as two, and hide a relationship. For now its parents are refused, and the message says to make up a tag.
 - **Is a tag unique across herds?** We take it to be. If two herders both have a goat 17, they need prefixes. A tag that's drawn with two names gets a warning.
-- **Should a fork at a goat's right have to line up with its branches?** For now it's only decoration, so that charts typed in a proportional font are accepted. A branch belongs to the goat on the line where it ends, however far to the right of that goat it is. So if a goat's whole line is lost, its parent may pass to its kid unnoticed. Insisting on the fork's column would catch that, in charts that have forks.
+- **Should a fork at a goat's right have to line up with its branches?** For now it's only decoration, so that charts typed in a proportional font are accepted. A branch belongs to the goat on the line where it ends, however far to the right of that goat it is. So if a goat's whole line is lost, its parent may pass to its kid unnoticed: without its lines 2 and 3, examples/oyun.txt makes Tsetseg's grandfather her father. Insisting on the fork's column would catch that, in charts that have forks.
+- **May a comment have a branch in it?** For now it may, so that a doubtful parent can be commented out. So if a comment's line break is lost, as in `# sold  /-- A2`, that father becomes unknown. The alternative is to refuse it, as in a heading.
+- **Do herders write continuations in words?** Only `->` and `→` make one. In `A2 see chart 2` or `A2 ⟶ chart 2`, the rest is a name, so A2 still merges by its tag, but a missing chart 2 isn't noticed. The alternative is to refuse the word "chart" in a name.
+- **Do herders write 0 for an unknown parent?** Some herd books do. For now 0 is a tag like any other, so those fathers merge into one goat, who's listed as a shared ancestor. The alternative is to refuse a tag that's all zeros.
+- **How large do pedigrees get?** We take them to be typed by hand, with some thousands of goats at most. A whole registry can take gigabytes (see README.md), and would need another way to work out the coefficient.
 
 ## Rules that must always hold
 1. A goat gets the father drawn above it and the mother drawn below it. A branch or a continuation that leads nowhere is refused, and never guessed at.

@@ -31,7 +31,7 @@ MN-104  Shar     both parents  doe's   examples/oyun.txt:3
 
 It exits with 1 if the charts are refused, and says why with a file and line for each problem. It
 exits with 2 for a wrong command line, a pair that can't breed or a file that can't be read, and with
-3 if the output couldn't be written.
+3 if the output couldn't be written. If a pipe's reader goes away, as with `| head`, it's 141.
 
 ## Typing a chart
 Files are UTF-8 text. This is examples/bat.txt:
@@ -100,10 +100,13 @@ and its label. They stop at the result that's handed over to be worded. These ar
 
 These are only tested, with examples:
 - Reading the command line and the files, the exit codes, the warnings and the wording of problems.
+- That a chart that can't be read refuses the run and isn't skipped, that a chart starts from a
+  tagged goat, and that a file has no two charts of one name.
 
 These are only tested, with examples and against slow models on generated families:
-- Splitting a file into charts and reading each line, and that good charts get through those steps
-  and their continuations. The generated charts span several files, in both styles of drawing.
+- Splitting a file into charts, reading each line and each chart's name, and handing them all on to
+  the proved steps. So is that good charts get through those steps and their continuations. The
+  generated charts span several files, in both styles of drawing.
 - That a chart with a typing slip is either refused or read just as it's typed, and that one wrong
   space, bar, corner or dash in a branch never drops a goat or gives it to another kid.
 - That the textbook definition matches a count of all the ways that genes can be inherited.
@@ -113,6 +116,8 @@ It isn't proved that every run finishes, or that none stops at one of the progra
 checks, such as that a branch never leads to an unknown goat. No tested chart makes one fail. And a
 slip that leaves a good chart, such as a lost line, can only be caught if another chart disagrees.
 
-There's no limit on size. A pedigree of 260,000 mostly unrelated goats takes about a second. In a
-closed herd, time and memory grow with the square of its size: 20 generations of 500 goats take a
-second and 150 MB, and of 2,000 goats, 14 seconds and 2 GB.
+There's no limit on size. A pedigree of 260,000 goats takes about a second if the pair share hardly
+any of them. If their shared ancestors are spread through both ancestries, time and memory grow with
+the square of the size, even if there are few of those. With five bucks as the fathers of 2% of the
+oldest kids, 8,000 goats take 0.1 seconds, and 130,000 take 14 seconds and 3 GB. In a closed herd,
+20 generations of 500 goats take a second and 150 MB, and of 2,000 goats, 14 seconds and 2 GB.
