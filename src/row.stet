@@ -94,7 +94,7 @@ pub fn chart_name(text: Str) -> Text? {
   (before_colon, _) = unicode.split_suffix_where(text, c => c.is_space() or c == ':')
   words = label_words(before_colon)
   if words.size < 2 or not words[0].equals_no_case_ascii("chart") { return none }
-  with_plain_arrows(words[1..].join(" "))
+  with_plain_arrows(words[1..].join(" ").trim_suffix(":"))
 }
 
 pub fn has_control_character(text: Str) -> Bool {

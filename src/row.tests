@@ -18,7 +18,7 @@ test "a fork after the label isn't part of it" {
 }
 
 test "a goat can continue in another chart" {
-  arrow = each("-> 2", "->2", "--> chart 2", "→ Chart 2")
+  arrow = each("-> 2", "->2", "--> chart 2", "→ Chart 2", "-> chart 2: ┤")
   expect label_of("/-- A1 Bor {arrow}") == Label { tag: "A1", name: "Bor", continuation: "2" }
   expect label_of("/-- {arrow}") == Label { continuation: "2" }
 }
