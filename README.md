@@ -105,8 +105,9 @@ These are only tested, with examples:
 
 These are only tested, with examples and against slow models on generated families:
 - Splitting a file into charts, reading each line and each chart's name, and handing them all on to
-  the proved steps. So is that good charts get through those steps and their continuations. The
-  generated charts span several files, in both styles of drawing.
+  the proved steps.
+- That good charts get through those steps and their continuations. The generated charts span
+  several files, in both styles of drawing.
 - That a chart with a typing slip is either refused or read just as it's typed, and that one wrong
   space, bar, corner or dash in a branch never drops a goat or gives it to another kid.
 - That the textbook definition matches a count of all the ways that genes can be inherited.
