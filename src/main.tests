@@ -233,6 +233,69 @@ test "the problems of all the files are printed together" with scenarios {
   })
 }
 
+// Expects every command to refuse a file f that has this text, with just these problems.
+fn expect_refused(text: Str, problems: [Text]) {
+  with_examples(() => {
+    write_file("f", text)
+    for command in ["check", "pair A1 B1"] {
+      expect run_command("{command} f")
+        == CommandResult { exit_code: 1, stderr: "{problems.join("\n")}\n" }
+    }
+  })
+}
+
+test "a lost line doesn't make a grandparent a parent" with scenarios {
+  lost = """
+                                   ┌─ MN-101 Khar
+    MN-302 Tsetseg┤
+                  └─ MN-202 Saran
+    """
+  deep = """
+                    /-- A4
+         /-- A2 ----+
+         |             \\-- A5
+    A1 --+
+
+    B1
+    """
+  (text, problem) = each(
+    (lost, "f:1: this father's branch is in column 32, but its kid's fork ends in column 15"),
+    (deep, "f:3: this mother's branch is in column 20, but its kid's fork ends in column 17"),
+  )
+  expect_refused(text, ["{problem}; a goat's line may be missing"])
+}
+
+test "a branch may be near a fork, to its left, or anywhere if there is none" with scenarios {
+  near = """
+           /-- A2
+    A1 --+
+      \\-- A3
+
+                        /-- A2
+    B1
+    """
+  stdout = """
+    Buck: A1
+    Doe:  B1
+    Inbreeding coefficient of their kids: 1/8 (12.5%)
+
+    Shared ancestors, nearest first:
+    Tag  Name  To the buck  To the doe
+    A2         parent       parent
+
+    These goats' unknown parents were treated as unrelated, so the true coefficient may be higher:
+    Tag  Name  Unknown       Side    Drawn at
+    B1         mother        doe's   near.txt:6
+    A2         both parents  both    near.txt:1
+    A3         both parents  buck's  near.txt:3
+
+    """
+  with_examples(() => {
+    write_file("near.txt", near)
+    expect run_command("pair A1 B1 near.txt") == CommandResult { stdout }
+  })
+}
+
 test "a wrong command line or a file that can't be read ends with 2" with scenarios {
   with_examples(() => {
     expect run_command("check bat.txt x")
