@@ -184,6 +184,36 @@ test "one slip in drawing a branch never drops a goat or gives it to another kid
   }
 }
 
+// Losing a line of the first file may lose a parent, or get the charts refused, but that's all.
+fn expect_no_wrong_parent(files: [ChartFile], lost_line: Int, meant: [Text]) {
+  text = with_line_slip(files[0].text, lost_line, :lost)
+  found = parentage(retyped(files, text)) catch _ { return }
+  expect (text, found.filter(link => not meant.has(link))) == (text, [])
+}
+
+test "where branches line up with forks, a lost line never gives a goat a wrong parent" (
+  plan: Plan,
+  style: Style,
+) {
+  files = draw(family_from(plan), Style { ..style, forks_every_goat: true }).files
+  meant = parentage(files)
+  for at in 0..files[0].text.lines().size { expect_no_wrong_parent(files, at, meant) }
+}
+
+test "a lost line never gives a wrong parent, however short it is and wherever its kid's fork is" {
+  is_father = each(true, false)
+  corner = if is_father { each("/-", "┌─") } else { each("\\-", "└─") }
+  (kid, after_fork) = each(("1┤", ""), ("1 Хар --+", " "), ("1 → 9 ┐", ""), ("1 -|", " -> 9"))
+  var lines: List<Text> = ["4┤", " {corner}{kid}{after_fork}"]
+  margin = " ".repeat(2 + kid.char_count())
+  lines.append(["{margin}{corner}2┤", "{margin}   {corner}3"])
+  if is_father { lines.reverse() }
+
+  files: List<ChartFile> = [ChartFile { name: "f", text: "{lines.join("\n")}\nChart 9\n1" }]
+  meant = parentage(files)
+  for at in 0..lines.size { expect_no_wrong_parent(files, at, meant) }
+}
+
 // Slips find the ways of typing a branch that are accepted, though README.md doesn't give them.
 test "however a branch is typed, a lost line break never drops its goat" {
   sample = "Chart 1\n  /- G4\n/- G2 Bor\nG1\n\\- G3\n\nChart 2\n  ╭─ G6\n┌─ G8\nG3\n└─ G7\n"

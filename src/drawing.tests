@@ -12,6 +12,7 @@ pub data Style {
   file_count: FileCount,
   is_boxed: Bool,
   draws_unknown: Bool,
+  forks_every_goat: Bool,  // Otherwise only some of those that may have parents get a fork.
   has_bare_arrows: Bool,
   repeats_chart_names: Bool,  // Each file numbers its charts from 0.
   has_windows_line_ends: Bool,
@@ -94,7 +95,7 @@ fn Pen.figure(edit self, goat: Int?, depth: Int, lead: Str) -> Figure {
   name = name_of(at)
   var text: Text = "{lead}G{at} {name}".trim_end()
   var indents = [@rng.below(7), @rng.below(7)]
-  if @rng.below(3) == 0 {
+  if @style.forks_every_goat or @rng.below(3) == 0 {
     text.add(@pick(if @style.is_boxed { [" ┤", "─┤"] } else { [" --+", " -|"] }))
     indents = [text.char_count() - 1; 2]
   }
