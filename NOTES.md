@@ -1,10 +1,10 @@
 # Notes
 
 ## Open questions about the spec
+- **May an arrow with no tag lead to a heading that has a blank line below it?** For now it may, since that's a good chart with none of the slips that we refuse. But it's the one known exception to rule 8. Say that Chart 2 has just the goat A2, and that a blank line and B1's chart, with no heading, come next. If A2's line is lost, B1's chart becomes Chart 2, and `/-- -> chart 2` makes B1 the father. `/-- A2 -> chart 2` is refused. The alternative is to ask for the tag there.
 - **How are the charts typed?** The spec has no sample, so the notation in README.md is ours. It should be tried on a herder's real charts.
 - **Can a goat with no tag have known parents?** Only tags may merge goats, so an untagged goat that's drawn twice would count as two, and hide a relationship. For now its parents are refused, and the message says to make up a tag.
 - **Is a tag unique across herds?** We take it to be. If two herders both have a goat 17, they need prefixes. A tag that's drawn with two names gets a warning.
-- **Should a fork at a goat's right have to line up with its branches?** For now it's only decoration, so that charts typed in a proportional font are accepted. A branch belongs to the goat on the line where it ends, however far to the right of that goat it is. So if a goat's whole line is lost, its parent may pass to its kid unnoticed: without its lines 2 and 3, examples/oyun.txt makes Tsetseg's grandfather her father. Insisting on the fork's column would catch that, in charts that have forks.
 - **May a comment have a branch in it?** For now it may, so that a doubtful parent can be commented out. So if a comment's line break is lost, as in `# sold  /-- A2`, that father becomes unknown. The alternative is to refuse it, as in a heading.
 - **Do herders write continuations in words?** Only `->` and `→` make one. In `A2 see chart 2` or `A2 ⟶ chart 2`, the rest is a name, so A2 still merges by its tag, but a missing chart 2 isn't noticed. The alternative is to refuse the word "chart" in a name.
 - **Do herders write 0 for an unknown parent?** Some herd books do. For now 0 is a tag like any other, so those fathers merge into one goat, who's listed as a shared ancestor. The alternative is to refuse a tag that's all zeros.
@@ -18,15 +18,17 @@
 5. The coefficient is the exact fraction that the recorded ancestry gives.
 6. A pair's shared ancestors are all listed, and nobody else is.
 7. A result names every unknown parent that it treated as unrelated.
+8. If each goat with a parent has a fork and its branches line up with the fork's last character, losing any one line never gives a goat a wrong parent (but see the open question).
 
 ## Other rules
 - A problem anywhere in the given files refuses them all, even if it's outside the pair's ancestry.
 - A file that's named twice, by any path, counts once. A copy of it is another file.
 - Problems come in rounds: drawings, then continuations, then conflicts, then loops. A run reports only the first broken branch of each chart, and only one loop.
 - A bar that belongs to no branch is refused, since a parent's line may have been lost. So is a file with no charts.
+- A fork is made of `- + | ─ ┤ ┐ ┘`, after a goat. A `+` or `-` that touches a name is a part of the name, and dashes that touch an arrow are a part of the arrow. A fork may be before or after a continuation, and if there are both, the second counts.
 - A branch's corner needs at least one dash after it.
 - A corner with a dash after it, such as `/-`, is refused in a heading, a tag, a name or a remark, since it's probably a goat whose line break was lost.
-- Lines end with LF or CR LF. Any other line break or control character in a line is refused, even in a comment, apart from a tab after the indent.
+- Lines end with LF or CR LF. Any other line break or control character in a line is refused, even in a comment, apart from a tab that's neither in a drawing's indent nor before the end of a goat's fork.
 - The goat that a chart starts from needs a tag, and can't have a continuation.
 - Chart names are matched exactly, apart from their spacing, a final colon or fork, and `→` for `->`. They can't repeat within a file. A continuation looks in its own file first, and only then for another file's chart with that name and tag.
 - A pair is refused if it's one goat twice, if the buck is recorded as a mother, or if the doe is recorded as a father.

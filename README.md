@@ -74,12 +74,19 @@ MN-302 Tsetseg┤
               └─ MN-202 Saran
 ```
 
+Forks, such as `┤` or `--+`, show when a line has been lost. A branch is refused if its corner is
+more than two columns to the right of the last character of its kid's fork. Each character is one
+column, and a tab before a fork is refused. A branch may also be under the fork or to its left, and
+a goat needn't have a fork, but a lost line can still go unnoticed there, and make a grandparent a
+parent. So it's safest to put each corner in the column of a fork's last character.
+
 ## What's proved, and what's tested
-The proofs start once each file has been split into charts, and each line into its bars, its corner
-and its label. They stop at the result that's handed over to be worded. These are proved:
+The proofs start once each file has been split into charts, and each line into its bars, corner,
+label and fork. They stop at the result that's handed over to be worded. These are proved:
 - **Branches.** Each goat with a corner goes to the kid that its bars lead to, down from a father
   and up from a mother. No goat or bar is left over, no kid gets a second father or mother, and a
-  `?` gets neither. A drawing's branches are only refused if they can't be read in that way.
+  `?` gets neither. No corner is more than two columns to the right of the end of its kid's fork. A
+  drawing's branches are only refused if they can't be read in that way.
 - **Continuations.** One is only accepted if it leads to a chart of that name that starts from that
   goat. That chart is in the same file if there's one there, and otherwise the tag is written out.
 - **Merging.** There's exactly one goat for each tag that's drawn. Every drawn parent is kept, apart
@@ -110,12 +117,15 @@ These are only tested, with examples and against slow models on generated famili
   several files, in both styles of drawing.
 - That a chart with a typing slip is either refused or read just as it's typed, and that one wrong
   space, bar, corner or dash in a branch never drops a goat or gives it to another kid.
+- That losing any one line never gives a goat a wrong parent, if each corner is in the column of a
+  fork's last character. There's one exception: if a chart loses its only goat, its heading can pass
+  to the chart below, and mislead an arrow that has no tag (see NOTES.md).
 - That the textbook definition matches a count of all the ways that genes can be inherited.
 - The printed reports, word for word, with their names, places, percentages and order of ties.
 
 It isn't proved that every run finishes, or that none stops at one of the program's own run-time
 checks, such as that a branch never leads to an unknown goat. No tested chart makes one fail. And a
-slip that leaves a good chart, such as a lost line, can only be caught if another chart disagrees.
+slip that leaves a good chart, as a lost line may, can only be caught if another chart disagrees.
 
 There's no limit on size. A pedigree of 260,000 goats takes about a second if the pair share hardly
 any of them. If their shared ancestors are spread through both ancestries, time and memory grow with

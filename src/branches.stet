@@ -2,6 +2,10 @@
 import ./problems { Place, Problem }
 import ./row { Label, Node, Role, Row }
 
+// How many columns to the right of a goat's fork its branches may be. The shortest line with a
+// fork, such as `┌─1┤`, moves three columns on, so a larger number would let a lost line through.
+const fork_slack = 2
+
 pub data Line { place: Place, row: Row }
 
 // Says that the goat on one line is the father or the mother of the goat on another. Both numbers
@@ -35,11 +39,16 @@ pub spec fn leads_to(lines: [Line], start: Int, column: Int, role: Role, child: 
     and (kid.column < column or (kid.column == column and kid.role is none))
 }
 
+pub spec fn is_far_from_fork(column: Int, kid: Line) -> Bool {
+  kid.row.node is some(node) and node.fork_end is some(fork_end) and column > fork_end + 2
+}
+
 pub spec fn Branch.is_drawn_in(self, lines: [Line]) -> Bool {
   @parent < lines.size
     and lines[@parent].row.node is some(corner)
     and corner.role == @role
     and leads_to(lines, @parent, corner.column, @role, @child)
+    and not is_far_from_fork(corner.column, lines[@child])
     and has_known_goat(lines[@child])
 }
 
@@ -201,6 +210,14 @@ pub fn trace(lines: [Line]) -> Tree {
       fail problem_at(
         line,
         "this {role}'s branch doesn't lead {direction} to a goat; check the bars in column {column + 1}",
+      )
+    }
+
+    if lines[child].row.node?.fork_end is some(fork_end) and column > fork_end + fork_slack {
+      fail problem_at(
+        line,
+        "this {role}'s branch is in column {column + 1}, but its kid's fork ends in column "
+          + "{fork_end + 1}; a goat's line may be missing",
       )
     }
 

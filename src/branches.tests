@@ -48,9 +48,17 @@ test "a fork can be drawn at the right of a goat" {
   expect traced(drawing) == "A2 father of A1, A5 mother of A2, A3 mother of A1"
 }
 
-// NOTES.md has this as an open question.
-test "a fork needn't line up with its branches, or have both of them" {
-  expect traced("            ┌─ A2\nA1 Хар ┤") == "A2 father of A1"
+test "a branch is refused just if it's more than two columns to the right of its kid's fork" {
+  kid = each("A1 Хар ┤", "A1 Хар─┐ ", "A1 ----+", "A1 → 2 |")
+  (role, corner) = each(("father", "/-"), ("father", "┌─"), ("mother", "\\-"), ("mother", "╰─"))
+  parent = each("A2", "?")
+  for column in 1..=13 {
+    branch = "{" ".repeat(column - 1)}{corner} {parent}"
+    (drawing, line) = if role == "father" { ("{branch}\n{kid}", 1) } else { ("{kid}\n{branch}", 2) }
+    refusal = "f:{line}: this {role}'s branch is in column {column}, but its kid's fork ends in "
+      + "column 8; a goat's line may be missing"
+    expect traced(drawing) == if column <= 10 { "{parent} {role} of A1" } else { refusal }
+  }
 }
 
 expect traced("A1") == ""

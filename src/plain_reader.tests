@@ -40,6 +40,23 @@ fn Typed.label(self) -> (Text?, Text?) {
   (tag.map(word => "{word}"), target.map(word => "{word.trim_chars(name_padding)}"))
 }
 
+// Returns the column where the last fork after the goat ends. Only an arrow may follow a fork.
+fn Typed.fork_end(self) -> Int? {
+  for end in reverse @start + 1..@chars.size {
+    before = @chars[@start + 1..=end].map(c => "{c}").join("")
+    after = @chars[end + 1..].map(c => "{c}").join("").replace("→", "->")
+    is_in_arrow = is_dash(@chars[end]) and after.starts_with("->")
+    if is_in_arrow or not (after.is_blank() or after.trim().starts_with("->")) { continue }
+
+    word = before.words().last() else continue
+    is_fork = @chars[end] is '─' | '┤' | '┐' | '┘' or word.trim_chars(fork_marks) == ""
+    is_after_goat = @role() is none or before.chars.any(c => not " -+|─┤┐┘".contains("{c}"))
+    if @chars[end] != ' ' and is_fork and is_after_goat { return end }
+  }
+
+  none
+}
+
 const fork_marks = ascii_set("-+|")
 const name_padding = ascii_set(" :")
 
@@ -110,6 +127,10 @@ fn Sheet.climb(self, kid: Int, sheets: [Sheet], edit facts: List<Text>) -> Int {
       while @lines.get(at) is some(line) and line.has_bar(column) { at += step }
       line = @lines.get(at) else continue
       if line.start != column or line.role() != role { continue }
+
+      if @lines[kid].fork_end() is some(end) and column - end >= 3 {
+        fail Unreadable { why: "the branch on line {line.number} is far from its fork" }
+      }
 
       parents += 1
       child = kid_tag else fail Unreadable { why: "an unknown goat has a {role}" }

@@ -17,14 +17,16 @@ pub data Label {
 }
 
 // A goat's place in a drawing. `column` is that of its corner, or of its label if it has no corner.
-// Only the goat that a chart starts from has no role.
-pub data Node { column: Int, role: Role?, label: Label }
+// Only the goat that a chart starts from has no role. `fork_end` is the column of the last
+// character of the fork at its right, if it has one.
+pub data Node { column: Int, role: Role?, label: Label, fork_end: Int? = none }
 
 // A line of a drawing. `bars` has the columns of the branches that pass by on their way.
 pub data Row { bars: Set<Int>, node: Node? }
 
 pub type Mistake =
   | tab_in_drawing
+  | tab_before_fork
   | control_character
   | unknown_corner
   | no_goat
@@ -37,6 +39,7 @@ pub type Mistake =
 pub fn Mistake.message(self) -> Text {
   match self {
     :tab_in_drawing => "a tab hides which column a branch is in, so use spaces"
+    :tab_before_fork => "a tab hides which column a fork is in, so use spaces"
     :control_character => "the line has a control character"
     :unknown_corner => "start a father's branch with /-- and a mother's with \\--"
     :no_goat => "the branch has no goat on it; write ? if the parent is unknown"
@@ -88,11 +91,14 @@ pub fn has_branch(text: Str) -> Bool {
 
 fn with_plain_arrows(text: Str) -> Text { text.replace("→", "->") }
 
+fn without_final_colon(text: Str) -> Str {
+  unicode.split_suffix_where(text, c => c.is_space() or c == ':').0
+}
+
 // Returns NAME if the text is `chart NAME`, in any case, and with or without a final colon or fork.
 // Headings and arrows both get their names here, so that they can't disagree.
 pub fn chart_name(text: Str) -> Text? {
-  (before_colon, _) = unicode.split_suffix_where(text, c => c.is_space() or c == ':')
-  words = label_words(before_colon)
+  words = label_words(without_final_colon(text))
   if words.size < 2 or not words[0].equals_no_case_ascii("chart") { return none }
   with_plain_arrows(words[1..].join(" ").trim_suffix(":"))
 }
@@ -101,18 +107,40 @@ pub fn has_control_character(text: Str) -> Bool {
   text.char_list().any(c => c.is_unsafe_to_print() and c != '\t')
 }
 
-// Returns the words of a label, without the fork that may be drawn after them.
-fn label_words(text: Str) -> List<Str> {
-  (before_box, _) = unicode.split_suffix_where(
-    text,
+// Splits the text before the fork that it ends with, which is empty if there's none. Only a fork's
+// box-drawing characters may touch a word, since a name such as `A+` may end in one of the others.
+fn split_fork(text: Str) -> (Str, Str) {
+  (drawn, _) = unicode.split_suffix_where(text, c => c.is_space())
+  var before = unicode.split_suffix_where(
+    drawn,
     c => c.is_space() or (is_box_drawing(c) and is_one_of(c, fork_chars)),
-  )
-  var words = unicode.words(before_box)
-  while words.last() is some(word) and word.char_list().all(c => is_one_of(c, fork_chars)) {
-    _ = words.pop()
+  ).0
+  while not before.is_empty() {
+    (rest, word) = unicode.split_suffix_where(before, c => not c.is_space())
+    if not word.chars.all(c => is_one_of(c, fork_chars)) { break }
+    before = unicode.split_suffix_where(rest, c => c.is_space()).0
   }
 
-  words
+  (before, drawn[before.size..])
+}
+
+// Returns the words of a label, without the fork that may be drawn after them.
+fn label_words(text: Str) -> List<Str> { unicode.words(split_fork(text).0) }
+
+// Returns the text up to the end of its fork, if it has some words and then a fork.
+fn through_final_fork(text: Str) -> Str? {
+  (words, fork) = split_fork(text)
+  if words.is_empty() or fork.is_empty() { none } else { text[..words.size + fork.size] }
+}
+
+// Returns a label up to the end of its fork, which may be on either side of a continuation. The
+// dashes of a long arrow, as in `A2 --> 2`, aren't a fork.
+fn through_fork(text: Str, label: Label) -> Str? {
+  if label.continuation is none { return through_final_fork(text) }
+
+  before_arrow = text.cut_text("->").0.cut_text("→").0
+  (goat, _) = unicode.split_suffix_where(before_arrow, c => is_one_of(c, dash_chars))
+  through_final_fork(without_final_colon(text)) else through_final_fork(goat)
 }
 
 fn parse_continuation(text: Str) -> Text {
@@ -148,12 +176,11 @@ fn parse_label(text: Str) -> Label {
   Label { tag: words[0], name, continuation }
 }
 
-// Reads the part of a line that follows its bars.
-fn parse_node(text: Str, column: Int) -> Node? {
-  first = try text.char_list().first()
+// Returns the role that a line's corner gives its goat, if it has a corner, and the goat's label.
+fn split_corner(text: Str, first: Char) -> (Role?, Str) {
   role = corner_role(first) else {
     if is_box_drawing(first) or is_one_of(first, "+-,.`'") { fail Mistake.unknown_corner }
-    return Node { column, role: none, label: parse_label(text) }
+    return (none, text)
   }
 
   (dashes, label) =
@@ -161,7 +188,18 @@ fn parse_node(text: Str, column: Int) -> Node? {
 
   // Without a dash, `has_branch` couldn't find this branch if its line break were lost.
   if dashes.is_empty() { fail Mistake.unknown_corner }
-  Node { column, role, label: parse_label(label) }
+  (role, label)
+}
+
+// Reads the part of a line that follows its bars.
+fn parse_node(text: Str, column: Int) -> Node? {
+  (role, written) = split_corner(text, try text.char_list().first())
+  label = parse_label(written)
+  forked = through_fork(written, label) else return Node { column, role, label }
+  if forked.contains("\t") { fail Mistake.tab_before_fork }
+
+  label_column = column + text.char_count() - written.char_count()
+  Node { column, role, label, fork_end: label_column + forked.char_count() - 1 }
 }
 
 pub fn parse(line: Str) -> Row {

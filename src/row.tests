@@ -17,6 +17,26 @@ test "a fork after the label isn't part of it" {
   expect label_of("A1 Bor{fork}") == Label { tag: "A1", name: "Bor" }
 }
 
+test "a fork ends in the column of its last character, on either side of a continuation" {
+  goat = "{each("", " │ └── ", "/-")}A1{each("", " Их\u{a0}Хар")}"
+  fork = each(" --+", " -|", " - -", " ──┤", "┤", "─┐", " -┘")
+  (before, after) = each(("", ""), ("", " \t"), (" → 2", ""), (" -> 2:", " :"), ("", " -> 2"))
+  drawn = goat + before + fork
+  expect parse(drawn + after).node?.fork_end == drawn.char_count() - 1
+}
+
+expect parse("A1 --+ --> 2").node?.fork_end == 5
+
+test "an arrow's dashes, the end of a name and marks before a goat aren't forks" {
+  line = each("A1", "A1 --> 2", "A1 ─→ 2", "/-- -> 2", "A1 Grade A+", "A1 - Bor", "┌─┤ -> 2")
+  expect parse(line).node is some(Node { fork_end: none, .. })
+}
+
+test "a tab before a fork is refused" {
+  line = each("A1\t┤", "A1\tBor --+", "/--\tA1 +", "A1 --\t+", "/-- ?\t┤", "/-- A1 ->\t2 ┤")
+  expect parse(line) fails :tab_before_fork
+}
+
 test "a goat can continue in another chart" {
   arrow = each("-> 2", "->2", "--> chart 2", "→ Chart 2", "-> chart 2: ┤")
   expect label_of("/-- A1 Bor {arrow}") == Label { tag: "A1", name: "Bor", continuation: "2" }
