@@ -296,6 +296,18 @@ test "a branch may be near a fork, to its left, or anywhere if there is none" wi
   })
 }
 
+test "a 0 for an unknown parent doesn't become a goat" with scenarios {
+  advice = "is all zeros; write ? for an unknown parent, or give a real goat's tag a prefix"
+  (text, problems): (Text, List<Text>) = each(
+    (
+      "  /-- 0\nA1\n  \\-- A3\n\n  /-- 0\nB1\n  \\-- B3\n",
+      ["f:1: \"0\" {advice}", "f:5: \"0\" {advice}"],
+    ),
+    ("  /-- A2\nA1\n  \\-- 00-0 Bor\n", ["f:3: \"00-0\" {advice}"]),
+  )
+  expect_refused(text, problems)
+}
+
 test "a wrong command line or a file that can't be read ends with 2" with scenarios {
   with_examples(() => {
     expect run_command("check bat.txt x")
