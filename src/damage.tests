@@ -232,6 +232,22 @@ test "a lost line never gives a wrong parent, however short it is and wherever i
   for at in 0..lines.size { expect_no_wrong_parent(files, at, meant) }
 }
 
+type ZeroMarks = List<u8> where it.size <= 4
+
+test "however zeros are written for unknown parents, they never invent one" (
+  plan: Plan,
+  style: Style,
+  marks: ZeroMarks,
+) {
+  files = draw(family_from(plan), Style { ..style, draws_unknown: true }).files
+  zero = each("0", "０", "᠐")
+  choices = [zero, "0", "-{zero}", "/", ".", "_"]
+  zeros = zero + marks.map(mark => choices[Int(mark) % choices.size]).join("")
+  text = files[0].text.replace("?", zeros)
+  found = parentage(retyped(files, text)) catch _ { return }
+  expect (text, found) == (text, parentage(files))
+}
+
 // Slips find the ways of typing a branch that are accepted, though README.md doesn't give them.
 test "however a branch is typed, a lost line break never drops its goat" {
   sample = "Chart 1\n  /- G4\n/- G2 Bor\nG1\n\\- G3\n\nChart 2\n  ╭─ G6\n┌─ G8\nG3\n└─ G7\n"

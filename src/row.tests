@@ -49,6 +49,17 @@ expect label_of("\\-- ? bought in 2019").is_unknown()
 expect ["17", "УБ-0042", "2024/17", "a.1_b"].all(tag => is_tag(tag))
 expect ["", "Khar", "unknown", "A1?", "A1,", "-1", "[A1]"].all(word => not is_tag(word))
 
+test "a tag needs a letter or a digit other than zero, wherever it's drawn" {
+  (before, after) = each(("", ""), ("/-- ", " Bor"), ("│ └─", "┤"), ("\\- ", " -> 2"))
+  (start, end) = (each("0", "00-", "᠐/", "０_"), each("0", "0.", "᠐０"))
+  expect parse("{before}{start}{end}{after}") fails _
+  for other in ["7", "᠗", "O", "Б"] {
+    for tag in ["{other}{start}{end}", "{start}{other}{end}", "{start}{end}{other}"] {
+      expect label_of("{before}{tag}{after}").tag == tag
+    }
+  }
+}
+
 expect parse("\t/-- A1") fails :tab_in_drawing
 expect parse("A1 \u{1b}[2J") fails :control_character
 expect parse("  +-- A1") fails :unknown_corner
