@@ -7,7 +7,6 @@
 - **Is a tag unique across herds?** We take it to be. If two herders both have a goat 17, they need prefixes. A tag that's drawn with two names gets a warning.
 - **May a comment have a branch in it?** For now it may, so that a doubtful parent can be commented out. So if a comment's line break is lost, as in `# sold  /-- A2`, that father becomes unknown. The alternative is to refuse it, as in a heading.
 - **Do herders write continuations in words?** Only `->` and `→` make one. In `A2 see chart 2` or `A2 ⟶ chart 2`, the rest is a name, so A2 still merges by its tag, but a missing chart 2 isn't noticed. The alternative is to refuse the word "chart" in a name.
-- **Do herders write 0 for an unknown parent?** Some herd books do. For now 0 is a tag like any other, so those fathers merge into one goat, who's listed as a shared ancestor. The alternative is to refuse a tag that's all zeros.
 - **How large do pedigrees get?** We take them to be typed by hand, with some thousands of goats at most. A whole registry can take gigabytes (see README.md), and would need another way to work out the coefficient.
 
 ## Rules that must always hold
@@ -29,6 +28,7 @@
 - A branch's corner needs at least one dash after it.
 - A corner with a dash after it, such as `/-`, is refused in a heading, a tag, a name or a remark, since it's probably a goat whose line break was lost.
 - Lines end with LF or CR LF. Any other line break or control character in a line is refused, even in a comment, apart from a tab that's neither in a drawing's indent nor before the end of a goat's fork.
+- In a tag that's all zeros, any script's zero counts, such as the Mongolian ᠐.
 - The goat that a chart starts from needs a tag, and can't have a continuation.
 - Chart names are matched exactly, apart from their spacing, a final colon or fork, and `→` for `->`. They can't repeat within a file. A continuation looks in its own file first, and only then for another file's chart with that name and tag.
 - A pair is refused if it's one goat twice, if the buck is recorded as a mother, or if the doe is recorded as a father.

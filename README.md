@@ -58,7 +58,9 @@ MN-202 Saran
 - **Branches.** A father's starts with `/--` above his kid, and a mother's with `\--` below. Where
   other lines come between, put a `|` on each, in the column of the `/` or `\`. Indent with spaces.
 - **Unknown parents.** Write `?`, with a remark if you like, or leave the branch out. Another chart
-  may fill it in. If you know an untagged goat's parents, make up a tag for it.
+  may fill it in. If you know an untagged goat's parents, make up a tag for it. Some herd books
+  write 0 for an unknown parent, so a tag with no letter and no digit but zero, such as `0` or
+  `00-0`, is refused. If a real goat has one, give it a prefix, as in `MN-000`.
 - **Charts.** A blank line or a heading `Chart NAME` starts a new chart. Lines that start with `#`
   are comments.
 - **Continuations.** `-> chart NAME` says that this goat is the one that chart starts from. If that

@@ -243,9 +243,7 @@ test "however zeros are written for unknown parents, they never invent one" (
   zero = each("0", "０", "᠐")
   choices = [zero, "0", "-{zero}", "/", ".", "_"]
   zeros = zero + marks.map(mark => choices[Int(mark) % choices.size]).join("")
-  text = files[0].text.replace("?", zeros)
-  found = parentage(retyped(files, text)) catch _ { return }
-  expect (text, found) == (text, parentage(files))
+  expect parentage(retyped(files, files[0].text.replace("?", zeros))) fails _
 }
 
 // Slips find the ways of typing a branch that are accepted, though README.md doesn't give them.

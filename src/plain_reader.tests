@@ -58,6 +58,7 @@ fn Typed.fork_end(self) -> Int? {
 }
 
 const fork_marks = ascii_set("-+|")
+const zero_marks = ascii_set("0-/._")
 const name_padding = ascii_set(" :")
 
 fn sheets_of(file: ChartFile) -> List<Sheet> {
@@ -95,6 +96,10 @@ fn Sheet.root_tag(self) -> Text? { @lines[@root()].label().0 }
 // Returns the tag of the goat on a line, or none if it's unknown.
 fn Sheet.tag(self, at: Int, sheets: [Sheet]) -> Text? {
   (tag, arrow) = @lines[at].label()
+  if tag is some(word) and word.trim_chars(zero_marks) == "" {
+    fail Unreadable { why: "the tag on line {@lines[at].number} is all zeros" }
+  }
+
   if arrow is none {
     return if tag == "?" { none } else { tag }
   }

@@ -31,6 +31,7 @@ pub type Mistake =
   | unknown_corner
   | no_goat
   | bad_tag(Text)
+  | zero_tag(Text)
   | drawing_in_tag(Text)
   | drawing_in_name
   | no_chart_name
@@ -45,6 +46,8 @@ pub fn Mistake.message(self) -> Text {
     :no_goat => "the branch has no goat on it; write ? if the parent is unknown"
     :bad_tag(word) => "\"{word}\" isn't an ear tag, which has a digit, and otherwise only letters "
       + "and - / . _; write the tag before the name, or ? if the goat is unknown"
+    :zero_tag(word) => "\"{word}\" is all zeros; write ? for an unknown parent, or give a real "
+      + "goat's tag a prefix"
     :drawing_in_tag(word) => "\"{word}\" has part of a drawing in it; put a space after the tag, "
       + "and each goat on its own line"
     :drawing_in_name => "the name has part of a drawing in it; put each goat on its own line, and "
@@ -63,6 +66,11 @@ pub fn is_tag(word: Str) -> Bool {
   chars.any(unicode.is_digit)
     and is_letter_or_digit(chars[0])
     and chars.all(c => is_letter_or_digit(c) or c is '-' | '/' | '.' | '_')
+}
+
+// Some herd books write an unknown parent in this way, and those mustn't merge into one goat.
+fn is_all_zeros(tag: Str) -> Bool {
+  tag.chars.all(c => not is_letter_or_digit(c) or unicode.digit_value(c) == 0)
 }
 
 fn is_letter_or_digit(c: Char) -> Bool { unicode.is_letter(c) or unicode.is_digit(c) }
@@ -173,6 +181,7 @@ fn parse_label(text: Str) -> Label {
   // A fork or an arrow that touches a tag would otherwise make it another goat's.
   if words[0].contains("--") or words[0].ends_with("-") { fail Mistake.drawing_in_tag(words[0]) }
   if not is_tag(words[0]) { fail Mistake.bad_tag(words[0]) }
+  if is_all_zeros(words[0]) { fail Mistake.zero_tag(words[0]) }
   Label { tag: words[0], name, continuation }
 }
 

@@ -52,7 +52,7 @@ expect ["", "Khar", "unknown", "A1?", "A1,", "-1", "[A1]"].all(word => not is_ta
 test "a tag needs a letter or a digit other than zero, wherever it's drawn" {
   (before, after) = each(("", ""), ("/-- ", " Bor"), ("│ └─", "┤"), ("\\- ", " -> 2"))
   (start, end) = (each("0", "00-", "᠐/", "０_"), each("0", "0.", "᠐０"))
-  expect parse("{before}{start}{end}{after}") fails _
+  expect parse("{before}{start}{end}{after}") fails :zero_tag(_)
   for other in ["7", "᠗", "O", "Б"] {
     for tag in ["{other}{start}{end}", "{start}{other}{end}", "{start}{end}{other}"] {
       expect label_of("{before}{tag}{after}").tag == tag
