@@ -308,6 +308,42 @@ test "a 0 for an unknown parent doesn't become a goat" with scenarios {
   expect_refused(text, problems)
 }
 
+test "a continuation in words isn't dropped" with scenarios {
+  problem = "the name or remark has the word \"chart\" in it; write a continuation as "
+    + "-> chart NAME, or move the remark to a comment"
+  text = each(
+    "Chart 1\n  /-- ? see chart 2\nA1\n\nChart 2\n  /-- C1\nA2\n\n  /-- C1\nB1\n",
+    "A1\n  \\-- A3 see chart 3\n",
+    "A1\n  \\-- A3 Bor (Chart2)\n",
+  )
+  expect_refused(text, ["f:2: {problem}"])
+}
+
+test "other tags may have zeros, and other words may be or contain chart" with scenarios {
+  good = """
+    # see chart 2 for his father
+      /-- MN-000 Charter -> chart old chart
+    100
+
+    Chart old chart
+      /-- 007
+    MN-000
+    """
+  stdout = """
+    Read 2 charts with no conflicts: 3 goats, 1 drawn in several places.
+
+    Tag     Name     Father  Mother  Drawn at
+    MN-000  Charter  007     ?       good.txt:2, good.txt:7
+    100              MN-000  ?       good.txt:3
+    007              ?       ?       good.txt:6
+
+    """
+  with_examples(() => {
+    write_file("good.txt", good)
+    expect run_command("check good.txt") == CommandResult { stdout }
+  })
+}
+
 test "a wrong command line or a file that can't be read ends with 2" with scenarios {
   with_examples(() => {
     expect run_command("check bat.txt x")
