@@ -246,6 +246,21 @@ test "however zeros are written for unknown parents, they never invent one" (
   expect parentage(retyped(files, files[0].text.replace("?", zeros))) fails _
 }
 
+test "however a goat's line points to a chart, a missing chart never goes unnoticed" (
+  plan: Plan,
+  style: Style,
+  choice: u8,
+) {
+  files = draw(family_from(plan), Style { ..style, draws_unknown: true }).files
+  text = files[0].text
+  pointer = each("-> chart 99", "see chart 99", "⟶ CHART 99", "(Chart99)", "99-р chart-аас үз")
+  unknown = text.split_text(" ?").list()
+  at = unknown[..=Int(choice) % (unknown.size - 1)].join(" ?").size
+  for goat in ["?", "G98", "G98 Bor"] {
+    expect parentage(retyped(files, "{text[..at]} {goat} {pointer}{text[at + 2..]}")) fails _
+  }
+}
+
 // Slips find the ways of typing a branch that are accepted, though README.md doesn't give them.
 test "however a branch is typed, a lost line break never drops its goat" {
   sample = "Chart 1\n  /- G4\n/- G2 Bor\nG1\n\\- G3\n\nChart 2\n  ╭─ G6\n┌─ G8\nG3\n└─ G7\n"

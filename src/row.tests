@@ -60,6 +60,25 @@ test "a tag needs a letter or a digit other than zero, wherever it's drawn" {
   }
 }
 
+test "a name or a remark may only have chart in it if a letter touches that" {
+  (goat, end) = each(("A1", ""), ("/-- ?", ""), ("└─ A1 Charter", " ┤"), ("/-- A1", " -> 2"))
+  word = each("chart", "CHART", "cHaRt")
+  letters: List<Text> = ["s", "Ө", "e\u{301}", "chart"]
+  neighbors = letters + ["", "2", "(", "_", "'", "⟶", ",\u{a0}"]
+  for before in neighbors {
+    for after in neighbors {
+      line = "{goat} {before}{word}{after}{end}"
+      if letters.has(before) or letters.has(after) {
+        expect label_of(line).name.contains(word)
+      } else {
+        expect parse(line) fails _
+      }
+    }
+  }
+}
+
+expect label_of("/-- Chart-2 -> old chart") == Label { tag: "Chart-2", continuation: "old chart" }
+
 expect parse("\t/-- A1") fails :tab_in_drawing
 expect parse("A1 \u{1b}[2J") fails :control_character
 expect parse("  +-- A1") fails :unknown_corner
