@@ -6,7 +6,6 @@
 - **Can a goat with no tag have known parents?** Only tags may merge goats, so an untagged goat that's drawn twice would count as two, and hide a relationship. For now its parents are refused, and the message says to make up a tag.
 - **Is a tag unique across herds?** We take it to be. If two herders both have a goat 17, they need prefixes. A tag that's drawn with two names gets a warning.
 - **May a comment have a branch in it?** For now it may, so that a doubtful parent can be commented out. So if a comment's line break is lost, as in `# sold  /-- A2`, that father becomes unknown. The alternative is to refuse it, as in a heading.
-- **Do herders write continuations in words?** Only `->` and `→` make one. In `A2 see chart 2` or `A2 ⟶ chart 2`, the rest is a name, so A2 still merges by its tag, but a missing chart 2 isn't noticed. The alternative is to refuse the word "chart" in a name.
 - **How large do pedigrees get?** We take them to be typed by hand, with some thousands of goats at most. A whole registry can take gigabytes (see README.md), and would need another way to work out the coefficient.
 
 ## Rules that must always hold

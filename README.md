@@ -64,7 +64,10 @@ MN-202 Saran
 - **Charts.** A blank line or a heading `Chart NAME` starts a new chart. Lines that start with `#`
   are comments.
 - **Continuations.** `-> chart NAME` says that this goat is the one that chart starts from. If that
-  chart is in the same file, you can leave out the tag.
+  chart is in the same file, you can leave out the tag. A name or a remark with the word "chart" in
+  it, such as `see chart 2` or `(Chart2)`, is refused, so use an arrow, or move the remark to a
+  comment. `Charter` is fine. Other wordings, such as `see page 2`, are still read as names, so
+  they aren't followed.
 
 Box-drawing characters work too, and a fork may be at a goat's right, as in examples/oyun.txt:
 
@@ -115,6 +118,7 @@ These are only tested, with examples:
 These are only tested, with examples and against slow models on generated families:
 - Splitting a file into charts, reading each line and each chart's name, and handing them all on to
   the proved steps.
+- Finding where a fork ends, and refusing a tag that's all zeros or a name with the word "chart".
 - That good charts get through those steps and their continuations. The generated charts span
   several files, in both styles of drawing.
 - That a chart with a typing slip is either refused or read just as it's typed, and that one wrong

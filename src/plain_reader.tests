@@ -1,5 +1,6 @@
 // A slow reader of chart files, which shares no code with the program. It reads as a person does,
 // from each kid outward, where the program goes from each parent to its kid.
+import unicode
 import ./records { ChartFile }
 
 // Something is drawn that can't be accounted for.
@@ -36,6 +37,12 @@ fn Typed.label(self) -> (Text?, Text?) {
 
   (goat, arrow) = text.cut_text("->")
   tag = goat.words().first_where(word => word.trim_chars(fork_marks) != "")
+  name = goat.trim().cut(' ').1 else ""
+  letters = name.chars.map(c => if unicode.is_letter(c) { "{c}" } else { " " }).join("")
+  if " {letters.lower_ascii()} ".contains(" chart ") {
+    fail Unreadable { why: "line {@number} has a continuation in words" }
+  }
+
   target = (arrow else "").words().first_where(word => word.lower_ascii() != "chart")
   (tag.map(word => "{word}"), target.map(word => "{word.trim_chars(name_padding)}"))
 }

@@ -34,6 +34,7 @@ pub type Mistake =
   | zero_tag(Text)
   | drawing_in_tag(Text)
   | drawing_in_name
+  | chart_in_name
   | no_chart_name
   | unknown_goat_continues
 
@@ -52,6 +53,8 @@ pub fn Mistake.message(self) -> Text {
       + "and each goat on its own line"
     :drawing_in_name => "the name has part of a drawing in it; put each goat on its own line, and "
       + "write a continuation as -> chart NAME"
+    :chart_in_name => "the name or remark has the word \"chart\" in it; write a continuation as "
+      + "-> chart NAME, or move the remark to a comment"
     :no_chart_name => "the arrow doesn't say which chart continues this goat"
     :unknown_goat_continues => "a goat marked ? can't continue in another chart; give it a tag"
   }
@@ -95,6 +98,14 @@ pub fn has_branch(text: Str) -> Bool {
   }
 
   false
+}
+
+// In a name, that word is probably a continuation with no arrow. An accent that's typed after its
+// letter is joined to it first, so that it doesn't end a word.
+fn mentions_chart(name: Str) -> Bool {
+  unicode
+    .split_where(unicode.nfc(name), c => not unicode.is_letter(c))
+    .any(word => word.equals_no_case_ascii("chart"))
 }
 
 fn with_plain_arrows(text: Str) -> Text { text.replace("→", "->") }
@@ -204,6 +215,8 @@ fn split_corner(text: Str, first: Char) -> (Role?, Str) {
 fn parse_node(text: Str, column: Int) -> Node? {
   (role, written) = split_corner(text, try text.char_list().first())
   label = parse_label(written)
+  if mentions_chart(label.name) { fail Mistake.chart_in_name }
+
   forked = through_fork(written, label) else return Node { column, role, label }
   if forked.contains("\t") { fail Mistake.tab_before_fork }
 

@@ -71,7 +71,7 @@ test "a name or a remark may only have chart in it if a letter touches that" {
       if letters.has(before) or letters.has(after) {
         expect label_of(line).name.contains(word)
       } else {
-        expect parse(line) fails _
+        expect parse(line) fails :chart_in_name
       }
     }
   }
