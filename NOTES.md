@@ -2,11 +2,6 @@
 
 ## Open questions about the spec
 - **May an arrow with no tag lead to a heading that has a blank line below it?** For now it may, since that's a good chart with none of the slips that we refuse. But it's the one known exception to rule 8. Say that Chart 2 has just the goat A2, and that a blank line and B1's chart, with no heading, come next. If A2's line is lost, B1's chart becomes Chart 2, and `/-- -> chart 2` makes B1 the father. `/-- A2 -> chart 2` is refused. The alternative is to ask for the tag there.
-- **How are the charts typed?** The spec has no sample, so the notation in README.md is ours. It should be tried on a herder's real charts.
-- **Can a goat with no tag have known parents?** Only tags may merge goats, so an untagged goat that's drawn twice would count as two, and hide a relationship. For now its parents are refused, and the message says to make up a tag.
-- **Is a tag unique across herds?** We take it to be. If two herders both have a goat 17, they need prefixes. A tag that's drawn with two names gets a warning.
-- **May a comment have a branch in it?** For now it may, so that a doubtful parent can be commented out. So if a comment's line break is lost, as in `# sold  /-- A2`, that father becomes unknown. The alternative is to refuse it, as in a heading.
-- **How large do pedigrees get?** We take them to be typed by hand, with some thousands of goats at most. A whole registry can take gigabytes (see README.md), and would need another way to work out the coefficient.
 
 ## Rules that must always hold
 1. A goat gets the father drawn above it and the mother drawn below it. A branch or a continuation that leads nowhere is refused, and never guessed at.
@@ -25,8 +20,10 @@
 - A bar that belongs to no branch is refused, since a parent's line may have been lost. So is a file with no charts.
 - A fork is made of `- + | ─ ┤ ┐ ┘`, after a goat. A `+` or `-` that touches a name is a part of the name, and dashes that touch an arrow are a part of the arrow. A fork may be before or after a continuation, and if there are both, the second counts.
 - A branch's corner needs at least one dash after it.
-- A corner with a dash after it, such as `/-`, is refused in a heading, a tag, a name or a remark, since it's probably a goat whose line break was lost.
+- A corner with a dash after it, such as `/-`, is refused in a heading, a tag, a name or a remark, since it's probably a goat whose line break was lost. A comment may have one, so that a doubtful parent can be commented out.
 - Lines end with LF or CR LF. Any other line break or control character in a line is refused, even in a comment, apart from a tab that's neither in a drawing's indent nor before the end of a goat's fork.
+- A `?` can't have parents, so an untagged goat whose parents are known needs a made-up tag.
+- A tag is unique across herds. If two herders both have a goat 17, they need prefixes.
 - In a tag that's all zeros, any script's zero counts, such as the Mongolian ᠐.
 - The goat that a chart starts from needs a tag, and can't have a continuation.
 - Chart names are matched exactly, apart from their spacing, a final colon or fork, and `→` for `->`. They can't repeat within a file. A continuation looks in its own file first, and only then for another file's chart with that name and tag.

@@ -133,8 +133,9 @@ It isn't proved that every run finishes, or that none stops at one of the progra
 checks, such as that a branch never leads to an unknown goat. No tested chart makes one fail. And a
 slip that leaves a good chart, as a lost line may, can only be caught if another chart disagrees.
 
-There's no limit on size. A pedigree of 260,000 goats takes about a second if the pair share hardly
-any of them. If their shared ancestors are spread through both ancestries, time and memory grow with
-the square of the size, even if there are few of those. With five bucks as the fathers of 2% of the
-oldest kids, 8,000 goats take 0.1 seconds, and 130,000 take 14 seconds and 3 GB. In a closed herd,
-20 generations of 500 goats take a second and 150 MB, and of 2,000 goats, 14 seconds and 2 GB.
+It's meant for pedigrees of some thousands of goats at most, but there's no limit on size. A
+pedigree of 260,000 goats takes about a second if the pair share hardly any of them. If their shared
+ancestors are spread through both ancestries, time and memory grow with the square of the size, even
+if there are few of those. With five bucks as the fathers of 2% of the oldest kids, 8,000 goats take
+0.1 seconds, and 130,000 take 14 seconds and 3 GB. In a closed herd, 20 generations of 500 goats
+take a second and 150 MB, and of 2,000 goats, 14 seconds and 2 GB.
