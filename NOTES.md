@@ -1,7 +1,7 @@
 # Notes
 
 ## Open questions about the spec
-- **May an arrow with no tag lead to a heading that has a blank line below it?** For now it may, since that's a good chart with none of the slips that we refuse. But it's the one known exception to rule 8. Say that Chart 2 has just the goat A2, and that a blank line and B1's chart, with no heading, come next. If A2's line is lost, B1's chart becomes Chart 2, and `/-- -> chart 2` makes B1 the father. `/-- A2 -> chart 2` is refused. The alternative is to ask for the tag there.
+None.
 
 ## Rules that must always hold
 1. A goat gets the father drawn above it and the mother drawn below it. A branch or a continuation that leads nowhere is refused, and never guessed at.
@@ -11,7 +11,10 @@
 5. The coefficient is the exact fraction that the recorded ancestry gives.
 6. A pair's shared ancestors are all listed, and nobody else is.
 7. A result names every unknown parent that it treated as unrelated.
-8. If each goat with a parent has a fork and its branches line up with the fork's last character, losing any one line never gives a goat a wrong parent (but see the open question).
+8. If each goat with a parent has a fork and its branches line up with the fork's last character, losing any one line never gives a goat a wrong parent. The one exception is that a chart that loses its only goat can pass its heading to the chart below, and mislead an arrow that has no tag.
+9. No plan has a pair over the limit, a buck over his number, a doe twice, or a pair that `pair` refuses.
+10. No other allowed plan places more does, or as many with a lower sum of coefficients.
+11. Each pair's coefficient in a plan is the one that `pair` gives, and the report names every unknown parent behind it.
 
 ## Other rules
 - A problem anywhere in the given files refuses them all, even if it's outside the pair's ancestry.
@@ -26,6 +29,7 @@
 - A tag is unique across herds. If two herders both have a goat 17, they need prefixes.
 - In a tag that's all zeros, any script's zero counts, such as the Mongolian ᠐.
 - The goat that a chart starts from needs a tag, and can't have a continuation.
+- An arrow needs no tag to lead to a heading in its own file, even if the heading has a blank line below it.
 - Chart names are matched exactly, apart from their spacing, a final colon or fork, and `→` for `->`. They can't repeat within a file. A continuation looks in its own file first, and only then for another file's chart with that name and tag.
 - A pair is refused if it's one goat twice, if the buck is recorded as a mother, or if the doe is recorded as a father.
 - If one of the pair descends from the other, that other is listed as a shared ancestor. So are all the ancestors of a shared ancestor, even if they add nothing to the coefficient.
@@ -34,3 +38,9 @@
 - The percentage is rounded half up to two places, and says "about" if it was rounded. Only an exact 0 is shown as 0%.
 - Two tags look alike if they have the same runs of letters and of digits, whatever punctuation is between those, apart from case, leading zeros, the script of their digits, and Cyrillic letters for Latin ones of the same shape. They also do if one has O, I, l or З where the other has 0, 1 or 3, and their punctuation and leading zeros are the same. Other slips, such as swapped digits, 112 for 1-12 or Н for N, get no warning.
 - Warnings are a part of the report on standard output, and don't change the exit code.
+- Of the plans that rule 10 leaves, the one chosen gives the first doe the earliest buck, then the second doe, and so on. Any buck comes before none.
+- A season's numbers are in the digits 0 to 9, with no sign or commas, and may be of any length. A percentage's point needs a digit on each side. A bare number, even 0, isn't a limit.
+- A season's words `limit`, `buck` and `doe` are in lower case. A `#` only starts a comment if nothing but spaces or tabs comes before it, and as in a chart, a comment can't have a control character.
+- Each bad line of a season gets one problem. A line with a bad number still counts as the first limit, or as listing its tag, but a line of another form doesn't. The limit, bucks or does are only called missing if no line starts with their word.
+- A season that can't be read exits 2 even if the charts would be refused, as any file that can't be read does.
+- A plan's warnings are about all the tags in the charts, as in `pair`. Its counts have no commas, and a buck's number has no leading zeros.

@@ -125,7 +125,7 @@ These are only tested, with examples and against slow models on generated famili
   space, bar, corner or dash in a branch never drops a goat or gives it to another kid.
 - That losing any one line never gives a goat a wrong parent, if each corner is in the column of a
   fork's last character. There's one exception: if a chart loses its only goat, its heading can pass
-  to the chart below, and mislead an arrow that has no tag (see NOTES.md).
+  to the chart below, and mislead an arrow that has no tag.
 - That the textbook definition matches a count of all the ways that genes can be inherited.
 - The printed reports, word for word, with their names, places, percentages and order of ties.
 
