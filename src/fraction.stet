@@ -1,5 +1,6 @@
 // Exact chances. Inheritance only ever halves a chance, so every denominator is a power of two.
 import big { Nat, power }
+import ./rational { Rational }
 
 // A fraction as it's written on paper, for claims.
 pub spec data Ratio { top: Int, bottom: Int }
@@ -76,18 +77,8 @@ pub Fraction is Shown {
   }
 }
 
-// Writes a chance as a percentage with up to two places, and says so if it had to be rounded. Only
-// an exact 0 or 1 is ever written as 0% or 100%.
-pub fn Fraction.percentage(self) -> Text {
-  scaled = @numerator.mul(Nat.from_u64(10_000))
-  halves = scaled.shl(1).shr(@halvings).to_u64() else panic("a chance is at most 1")
-  hundredths = Int(halves + 1) / 2
-  digits = "{hundredths / 100}.{(hundredths % 100).zero_pad(2)}"
-  if scaled.low_bits(@halvings).is_zero() { return "{digits.without_trailing_zeros()}%" }
-
-  match hundredths {
-    0 => "less than 0.01%"
-    10_000 => "more than 99.99%"
-    else => "about {digits}%"
-  }
+pub fn Fraction.rational(self) -> Rational {
+  Rational { top: @numerator, bottom: Nat.from_u64(1).shl(@halvings) }
 }
+
+pub fn Fraction.percentage(self) -> Text { @rational().percentage() }
