@@ -5,6 +5,7 @@ import ./herd { Herd }
 import ./kinship
 import ./merge { Id }
 import ./pedigree { Pedigree }
+import ./records { Link }
 import ./row { Role }
 
 // An ancestor of both goats, and how many generations back it is from each. It may be one of the
@@ -101,11 +102,15 @@ pub spec fn can_be(goats: Herd, tag: Str, role: Role) -> Bool {
   }
 }
 
+// Returns the first link that gives this tag the other role.
+pub fn contradiction(goats: Herd, tag: Str, role: Role) -> Link? {
+  goats.records.links.first_where(link => link.parent == tag and link.role != role)
+}
+
 // A goat that the charts give the other role is probably a mistyped tag, so it's refused.
 fn find_partner(goats: Herd, tag: Str, role: Role) -> Id {
   id = goats.pedigree.find(tag) else fail BadPair { message: "no chart has the tag {tag}" }
-  if goats.records.links.first_where(link => link.parent == tag and link.role != role)
-      is some(link) {
+  if contradiction(goats, tag, role) is some(link) {
     fail BadPair {
       message: "{tag} is a {link.role} at {link.place}, so it can't be the {role} of these kids; "
         + "give the buck first, and then the doe",

@@ -1,0 +1,133 @@
+// Reads a season's file, which has the limit, the bucks and the does.
+import big { Nat }
+import printf
+import system
+import unicode
+import ./herd { Herd }
+import ./mating
+import ./merge { Id }
+import ./problems { Place, Problem }
+import ./rational { Rational }
+import ./row { Role }
+
+// `capacity` is the most does that he can serve.
+pub data Buck { goat: Id, capacity: Nat }
+
+// The goats are in the file's order.
+pub data Season { limit: Rational, bucks: List<Buck>, does: List<Id> }
+
+// The failure for a season that can't be used, with a line to print for each reason.
+pub data BadSeason { messages: List<Text> }
+
+data BadLine { message: Text }
+
+fn parse_number(digits: Str) -> Nat? { Nat.parse_decimal(digits, system.no_limit) }
+
+fn parse_percentage(number: Str) -> Rational? {
+  (whole, after_point) = number.cut('.')
+  decimals = after_point else "0"
+  if whole.is_empty() or decimals.is_empty() { return none }
+  top = try parse_number("{whole}{decimals}")
+  Rational { top, bottom: try parse_number("100{"0".repeat(decimals.size)}") }
+}
+
+fn parse_fraction(word: Str) -> Rational? {
+  (top, some(digits)) = word.cut('/') else return none
+  bottom = try parse_number(digits)
+  if bottom.is_zero() { return none }
+  Rational { top: try parse_number(top), bottom }
+}
+
+fn read_limit(word: Str) -> Rational {
+  parsed = if word.strip_suffix("%") is some(number) {
+    parse_percentage(number)
+  } else {
+    parse_fraction(word)
+  }
+
+  if parsed is some(limit) and limit.top.compare(limit.bottom) <= 0 { return limit }
+  fail BadLine {
+    message: "the limit has to be a percentage such as 6.25% or a fraction such as 1/16, "
+      + "from 0 to 100%, and not {word}",
+  }
+}
+
+fn read_capacity(word: Str) -> Nat {
+  if parse_number(word) is some(capacity) and not capacity.is_zero() { return capacity }
+  fail BadLine { message: "a buck's number has to be a whole one from 1 up, and not {word}" }
+}
+
+// Finds the goat that a line lists, and adds it to `listed`, which has each one's line.
+fn list_goat(goats: Herd, tag: Str, role: Role, line: Int, edit listed: Map<Id, Int>) -> Id {
+  id = goats.pedigree.find(tag) else fail BadLine { message: "no chart has the tag {tag}" }
+  if listed.get(id) is some(earlier) {
+    fail BadLine { message: "{tag} is already listed, on line {earlier}" }
+  }
+
+  listed[id] = line
+  if mating.contradiction(goats, tag, role) is some(link) {
+    kind = if role is :father { "buck" } else { "doe" }
+    fail BadLine { message: "{tag} is a {link.role} at {link.place}, so it can't be a {kind}" }
+  }
+
+  id
+}
+
+// What the lines have said so far.
+data Draft {
+  limit: Rational? = none,
+  limit_line: Int? = none,
+  bucks: List<Buck> = [],
+  does: List<Id> = [],
+  listed: Map<Id, Int> = Map(),
+}
+
+fn Draft.add(edit self, goats: Herd, words: [Str], line: Int) {
+  match words {
+    ["limit", limit] => {
+      if @limit_line is some(earlier) {
+        fail BadLine { message: "there's already a limit, on line {earlier}" }
+      }
+
+      @limit_line = line
+      @limit = read_limit(limit)
+    }
+    ["buck", tag, capacity] => {
+      goat = list_goat(goats, tag, :father, line, edit @listed)
+      @bucks.push(Buck { goat, capacity: read_capacity(capacity) })
+    }
+    ["doe", tag] => @does.push(list_goat(goats, tag, :mother, line, edit @listed))
+    else => fail BadLine { message: "expected `limit AMOUNT`, `buck TAG NUMBER` or `doe TAG`" }
+  }
+}
+
+// Fails with the problems of all the lines, so that they can be mended together.
+pub fn Season.read(goats: Herd, file: Str, text: Str) -> Season {
+  var draft = Draft {}, found = List<Problem>(), first_words = Set<Text>()
+  for at, line in text.lines() {
+    place = Place { file, line: at + 1 }
+    words = unicode.trim(line).split_in(ascii_set(" \t")).filter(word => not word.is_empty())
+    first = words.first() else continue
+    first_words.add(first)
+
+    // It may be a line break in the buyer's editor, with a goat after it, even in a comment.
+    if row.has_control_character(line) {
+      found.push(Problem { place, message: "this line has a control character" })
+    } else if not first.starts_with("#") {
+      draft.add(goats, words, place.line) catch bad {
+        found.push(Problem { place, message: bad.message })
+      }
+    }
+  }
+
+  var messages = found.map(problem => "{problem}")
+  for word in ["limit", "buck", "doe"] {
+    if not first_words.has(word) {
+      messages.push("{printf.replace_control_chars(file)}: there's no {word}")
+    }
+  }
+
+  if not messages.is_empty() { fail BadSeason { messages } }
+  limit = draft.limit else panic("a line that starts with limit gives one, or has a problem")
+  Season { limit, bucks: draft.bucks, does: draft.does }
+}
