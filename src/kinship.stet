@@ -2,7 +2,7 @@
 import ./fraction { Fraction, Ratio, is_same, mean }
 import ./merge { Id }
 import ./pedigree { Pedigree }
-import ./spans
+import ./spans { Span }
 
 // The chance that a gene picked from `a` and one picked from `b` are copies of one ancestral gene.
 // This is the textbook definition, which only claims use.
@@ -118,19 +118,71 @@ fn Term.look_up(self, known: Map<Pair, Fraction>) -> Lookup {
   }
 }
 
-// Follows the definition, but remembers each pair's kinship, since the lines of descent between two
-// goats can double with every generation. It keeps its own stack, as the charts decide the depth.
+spec fn are_right(known: Map<Pair, Fraction>, family: Pedigree) -> Bool {
+  every pair, value in known {
+    is_same(value.value(), kinship(family, pair.later, pair.other))
+  }
+}
+
 pub fn inbreeding(family: Pedigree, father: Id, mother: Id) -> Fraction {
   claim is_same(result.value(), kinship(family, father, mother))
 
-  goal = term_for(family, father, mother)
-  span_of = spans.around(family, father, mother)
-  var known = Map<Pair, Fraction>(), waiting = List<Pair>()
-  loop {
-    invariant every pair, value in known {
-      is_same(value.value(), kinship(family, pair.later, pair.other))
+  var known = Map<Pair, Fraction>()
+  work_out(family, spans.around(family, [father, mother]), father, mother, edit known)
+}
+
+// Whether there's a row for each mother, with her kids' coefficient by each father.
+pub spec fn is_table_of(
+  rows: [List<Fraction>],
+  family: Pedigree,
+  fathers: [Id],
+  mothers: [Id],
+) -> Bool {
+  rows.size == mothers.size
+    and every at in 0..rows.size { is_row_of(rows[at], family, fathers, mothers[at]) }
+}
+
+pub spec fn is_row_of(row: [Fraction], family: Pedigree, fathers: [Id], mother: Id) -> Bool {
+  row.size == fathers.size and every at in 0..row.size {
+    is_same(row[at].value(), kinship(family, fathers[at], mother))
+  }
+}
+
+// The pairs of a flock have most of their ancestors in common, so they share what's worked out.
+pub fn inbreeding_table(family: Pedigree, fathers: [Id], mothers: [Id]) -> List<List<Fraction>> {
+  claim is_table_of(result, family, fathers, mothers)
+
+  span_of = spans.around(family, fathers + mothers)
+  var known = Map<Pair, Fraction>(), rows = List<List<Fraction>>()
+  for mother in mothers {
+    var row = List<Fraction>()
+    for father in fathers {
+      row.push(work_out(family, span_of, father, mother, edit known))
     }
 
+    rows.push(row)
+  }
+
+  rows
+}
+
+// Follows the definition, but remembers each pair's kinship, since the lines of descent between two
+// goats can double with every generation. It keeps its own stack, as the charts decide the depth.
+fn work_out(
+  family: Pedigree,
+  span_of: [Span],
+  father: Id,
+  mother: Id,
+  edit known: Map<Pair, Fraction>,
+) -> Fraction {
+  proved require spans.are_nested(span_of, family), are_right(known, family)
+  claim is_same(result.value(), kinship(family, father, mother))
+  claim are_right(known, family)
+
+  goal = term_for(family, father, mother)
+  var waiting = List<Pair>()
+  loop {
+    invariant are_right(known, family)
     invariant every pair in waiting { pair.is_ordered(family) }
 
     pair = waiting.last() else {

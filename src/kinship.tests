@@ -1,3 +1,4 @@
+import ./families { Plan, family_from }
 import ./merge { Goat }
 
 // Each goat is given as its father's and its mother's positions in the list.
@@ -42,4 +43,16 @@ test "repeated mating of siblings follows Wright's series, beyond 64 bits" {
 
   // 1 - Fibonacci(103) / 2^101
   expect sibling_line(100) == "2535301198955938266786510327475/2535301200456458802993406410752"
+}
+
+test "a table has the coefficient that each pair gets by itself" (plan: Plan) {
+  family = family_of(
+    family_from(plan)
+      .map(goat => (goat.father.map(id => Size(id)), goat.mother.map(id => Size(id))))
+  )
+  everyone = List<Id>.filled_by(family.goats.size, id => id)
+  (bucks, does) =
+    (everyone.filter(id => id % 2 == 0), everyone.filter(id => id % 2 == 1).reversed())
+  expect inbreeding_table(family, bucks, does)
+    == does.map(doe => bucks.map(buck => inbreeding(family, buck, doe)))
 }

@@ -44,11 +44,11 @@ fn walk_numbers(family: Pedigree, take stack: List<Id>) -> List<Int> {
   numbers
 }
 
-// Returns a span for every goat, which is narrow for the ancestors of `a` and `b`.
-pub fn around(family: Pedigree, a: Id, b: Id) -> List<Span> {
+// Returns a span for every goat, which is narrow for the ancestors of `goats`.
+pub fn around(family: Pedigree, goats: [Id]) -> List<Span> {
   claim are_nested(result, family)
 
-  numbers = walk_numbers(family, [a, b])
+  numbers = walk_numbers(family, goats)
   var spans = numbers.map(number => Span { low: number, high: number })
   var oldest_first = List<Id>.filled_by(spans.size, id => id)
   oldest_first.sort_by(id => family.generations[id])
