@@ -77,6 +77,13 @@ pub Fraction is Shown {
   }
 }
 
+// Returns the numerator that it has over 2^halvings.
+pub fn Fraction.in_units(self, halvings: Size) -> Nat {
+  require @halvings <= halvings
+
+  @numerator.shl(halvings - @halvings)
+}
+
 pub fn Fraction.rational(self) -> Rational {
   Rational { top: @numerator, bottom: Nat.from_u64(1).shl(@halvings) }
 }

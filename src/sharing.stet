@@ -37,7 +37,7 @@ fn Flock.market(self) -> Market {
     digit = base.pow(does - 1 - doe)
     var row = List<Integer?>()
     for buck, coefficient in coefficients {
-      units = coefficient.numerator.shl(halvings - coefficient.halvings)
+      units = coefficient.in_units(halvings)
       row.push(if @permits(coefficient) { weigh(units, above_choices, buck, digit) } else { none })
     }
 

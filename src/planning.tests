@@ -1,0 +1,48 @@
+import ./merge { Goat }
+import ./season { Buck }
+
+// 0 is the father of 2, 3 and 5, and also the grandfather of 5 through 3. 4 and 6 are no relation.
+fn sample() -> Pedigree {
+  parents: List<(Id?, Id?)> = [
+    (none, none),
+    (none, none),
+    (0, 1),
+    (0, none),
+    (none, none),
+    (0, 3),
+    (none, none),
+  ]
+  Pedigree(parents.map(((father, mother)) => Goat { tag: "", father, mother }))
+}
+
+// Each buck serves one doe, and the limit is 1/4.
+fn plan_for(bucks: [Id], does: [Id]) -> SeasonPlan {
+  one = Nat.from_u64(1)
+  limit = Rational { top: one, bottom: Nat.from_u64(4) }
+  plan(sample(), Season { limit, bucks: bucks.map(goat => Buck { goat, capacity: one }), does })
+}
+
+test "the average is of the does that are placed" {
+  found = plan_for([0, 2, 4], [5, 3, 1])
+  expect found.choices == [2, 1, 0]
+  expect average(found.placed()).map(value => "{value}") == "1/24"
+  expect plan_for([0], [5, 3]).placed().map(value => "{value}") == ["1/4"]
+  expect average(plan_for([0], [5]).placed()) is none
+}
+
+test "the least related buck is the earliest on a tie" {
+  expect plan_for([0, 2], [5]).least_related(0) == 1
+  expect plan_for([0, 6, 4], [5]).least_related(0) == 1
+}
+
+test "unknown parents come by their distance from the nearest listed goat, placed or not" {
+  expect plan_for([2], [5, 1]).unknowns == [
+    Unknown { goat: 1, distance: 0 },
+    Unknown { goat: 0, distance: 1 },
+    Unknown { goat: 3, distance: 1 },
+  ]
+}
+
+test "an ancestor in two places counts twice" {
+  expect [0, 2, 3, 5].map(goat => known_ancestors(sample(), Id(goat))) == [0, 2, 1, 3]
+}
