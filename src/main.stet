@@ -4,18 +4,22 @@ import io
 import system
 import ./herd { Herd }
 import ./mating { BadPair }
+import ./planning
 import ./problems { Refused }
 import ./records { ChartFile }
 import ./report
+import ./season { BadSeason, Season }
 
 const exit_refused: u8 = 1
 const exit_usage: u8 = 2
 const exit_output_lost: u8 = 3
 
-// Merges goats' ancestry charts by ear tag, and works out how closely a pair is related.
+// Merges goats' ancestry charts by ear tag, works out how closely a pair is related, and plans a
+// breeding season.
 type Command =
   | check(files: Files)  // check that the charts agree, and list the merged goats
   | pair(buck: Text, doe: Text, files: Files)  // assess a breeding pair, given by their tags
+  | plan(season: cli.File, files: Files)  // share out a season's does among its bucks
 
 type Files = List<cli.File> where it.size > 0
 
@@ -45,6 +49,12 @@ fn run(command: Command) -> Text {
       goats = read_herd(files)
       report.assessment(goats, mating.assess_tags(goats, buck, doe))
     }
+    :plan(file, files) => {
+      text = io.read_text(file.path())
+      goats = read_herd(files)
+      listed = Season.read(goats, file.text(), text)
+      report.season_plan(goats, planning.plan(goats.pedigree, listed))
+    }
   }
 }
 
@@ -57,6 +67,10 @@ fn main() -> u8 {
         return exit_refused
       }
       BadPair(bad) => return io.report(exit_usage, "pedigree: {system.unquoted_line(bad.message)}")
+      BadSeason(bad) => {
+        for message in bad.messages { io.print_error(message) }
+        return exit_usage
+      }
       io.Error(reason) => return io.report(exit_usage, "pedigree: {reason}")
     }
   }

@@ -3,6 +3,8 @@ import unicode
 import ./herd { Herd }
 import ./mating { Assessment, Gap, Shared, Side }
 import ./merge { Id }
+import ./planning { SeasonPlan, Unknown }
+import ./rational { Rational }
 import ./warnings
 
 fn format_table(headings: [Str], take rows: List<List<Text>>) -> Text {
@@ -88,12 +90,14 @@ fn gap_row(goats: Herd, gap: Gap) -> List<Text> {
   ]
 }
 
-fn assumptions(goats: Herd, gaps: [Gap]) -> Text {
+const assumptions_heading =
   "These goats' unknown parents were treated as unrelated, so the true coefficient may be higher:\n"
-    + format_table(
-      ["Tag", "Name", "Unknown", "Side", "Drawn at"],
-      gaps.map(gap => gap_row(goats, gap)),
-    )
+
+fn assumptions(goats: Herd, gaps: [Gap]) -> Text {
+  assumptions_heading + format_table(
+    ["Tag", "Name", "Unknown", "Side", "Drawn at"],
+    gaps.map(gap => gap_row(goats, gap)),
+  )
 }
 
 pub fn assessment(goats: Herd, pair: Assessment) -> Text {
@@ -106,4 +110,81 @@ pub fn assessment(goats: Herd, pair: Assessment) -> Text {
     + tags_to_check(goats)
     + "\n{shared_ancestors(goats, pair.shared)}"
     + "\n{assumptions(goats, pair.gaps)}"
+}
+
+fn with_percentage(chance: Rational) -> Text { "{chance} ({chance.percentage()})" }
+
+fn table_if_any(headings: [Str], take rows: List<List<Text>>) -> Text {
+  if rows.is_empty() { "" } else { "\n{format_table(headings, rows)}" }
+}
+
+fn known_ancestors(goats: Herd, id: Id) -> Text {
+  "{planning.known_ancestors(goats.pedigree, id)} of 6 known"
+}
+
+fn placed_does(goats: Herd, plan: SeasonPlan) -> Text {
+  var rows = List<List<Text>>()
+  for at, choice in plan.choices {
+    if choice == plan.flock.no_buck() { continue }
+    (doe, buck) = (plan.season.does[at], plan.season.bucks[choice].goat)
+    rows.push([
+      tag_and_name(goats, doe),
+      tag_and_name(goats, buck),
+      with_percentage(plan.flock.coefficients[at][choice].rational()),
+      known_ancestors(goats, doe),
+      known_ancestors(goats, buck),
+    ])
+  }
+
+  table_if_any(["Doe", "Buck", "Coefficient", "Her ancestors", "His ancestors"], rows)
+}
+
+fn other_does(goats: Herd, plan: SeasonPlan) -> Text {
+  var rows = List<List<Text>>()
+  for at, choice in plan.choices {
+    if choice != plan.flock.no_buck() { continue }
+    least = plan.least_related(at)
+    coefficient = plan.flock.coefficients[at][least]
+    rows.push([
+      tag_and_name(goats, plan.season.does[at]),
+      if plan.flock.permits(coefficient) { "no room" } else { "over the limit" },
+      tag_and_name(goats, plan.season.bucks[least].goat),
+      with_percentage(coefficient.rational()),
+    ])
+  }
+
+  table_if_any(["Not placed", "Why", "Least related buck", "Coefficient"], rows)
+}
+
+fn buck_loads(goats: Herd, plan: SeasonPlan) -> Text {
+  var rows = List<List<Text>>()
+  for at, buck in plan.season.bucks {
+    served = plan.choices.count(choice => choice == at)
+    rows.push([tag_and_name(goats, buck.goat), "{served} of {buck.capacity}"])
+  }
+
+  table_if_any(["Buck", "Does"], rows)
+}
+
+fn unknown_row(goats: Herd, unknown: Unknown) -> List<Text> {
+  goat = goats.pedigree.goats[unknown.goat]
+  [
+    goat.tag,
+    goats.name(unknown.goat),
+    unknown_parents(goat.father is none, goat.mother is none),
+    "{goats.mentions(unknown.goat)[0].place}",
+  ]
+}
+
+pub fn season_plan(goats: Herd, plan: SeasonPlan) -> Text {
+  placed = plan.placed()
+  average = planning.average(placed).map(value => "Average coefficient: {with_percentage(value)}\n")
+  unknowns = plan.unknowns.map(unknown => unknown_row(goats, unknown))
+  "Does placed: {placed.size} of {plan.choices.size}\n{average else ""}"
+    + tags_to_check(goats)
+    + placed_does(goats, plan)
+    + other_does(goats, plan)
+    + buck_loads(goats, plan)
+    + "\n{assumptions_heading}"
+    + format_table(["Tag", "Name", "Unknown", "Drawn at"], unknowns)
 }
