@@ -1,8 +1,9 @@
 // These tests run the real main on a simulated machine.
+import random
 import server/scenarios { CommandResult, run_command, start_command, write_file }
 import ./drawing { Drawing, Style, draw }
 import ./families { Plan, family_from }
-import ./plain_reports { check_report, pair_report }
+import ./plain_reports { Listed, check_report, denominator, pair_report, plan_report }
 
 const bat: [u8] = embed "../examples/bat.txt"
 const oyun: [u8] = embed "../examples/oyun.txt"
@@ -552,5 +553,28 @@ test "plan needs a season that can be read, and a chart file" with scenarios {
     write_file("empty", "")
     run = run_command(each("plan", "plan bat.txt", "plan missing bat.txt", "plan missing empty"))
     expect run.exit_code == 2 and run.stdout.is_empty() and not run.stderr.is_empty()
+  })
+}
+
+test "plan prints the best plan for a generated family" (plan: Plan, style: Style) with scenarios {
+  family = family_from(plan)
+  drawn = draw(family, style)
+  var rng = random.new(style.seed), goats = List.filled_by(family.size, goat => Int(goat))
+  rng.shuffle(edit goats)
+  bucks = goats.filter(goat => goat % 2 == 0)
+  does = goats.filter(goat => goat % 2 == 1)
+  listed = Listed {
+    bucks: bucks.first_items(1 + rng.below(3)).map(buck => (buck, 1 + rng.below(2))),
+    does: does.first_items(1 + rng.below(6)),
+    limit: rng.below(7) * denominator / 16,
+  }
+
+  lines = listed.does.map(doe => "doe G{doe}")
+    + ["limit {listed.limit}/{denominator}"]
+    + listed.bucks.map(((buck, number)) => "buck G{buck} {number}")
+  scenarios.run(main, autostart: false, () => {
+    write_file("season", lines.join("\n"))
+    expect run_command("plan season {write_charts(drawn)}")
+      == CommandResult { stdout: plan_report(family, drawn, listed) }
   })
 }

@@ -2,6 +2,7 @@
 // code.
 import ./drawing { Drawing, name_of }
 import ./families { Model, chance_of_same_gene, fraction_text, steps_back }
+import ./plain_plans { best_plan }
 
 // Every character in these tables is one column wide.
 fn lined_up(rows: [List<Text>]) -> Text {
@@ -92,6 +93,15 @@ fn shared_section(family: [Model], drawn: Drawing, buck: Int, doe: Int) -> Text 
     + nearest_first(["Tag", "Name", "To the buck", "To the doe"], rows)
 }
 
+fn lacking(goat: Model) -> Text? {
+  match (goat.father, goat.mother) {
+    (none, none) => "both parents"
+    (none, some(_)) => "father"
+    (some(_), none) => "mother"
+    (some(_), some(_)) => none
+  }
+}
+
 fn unknown_section(family: [Model], drawn: Drawing, buck: Int, doe: Int) -> Text {
   var rows = List<(Int, List<Text>)>()
   for goat in in_drawn_order(family, drawn) {
@@ -99,13 +109,7 @@ fn unknown_section(family: [Model], drawn: Drawing, buck: Int, doe: Int) -> Text
     from_doe = steps_back(family, doe, goat)
     distance = [from_buck, from_doe].filter_map(steps => steps).min() else continue
     side = if from_doe is none { "buck's" } else if from_buck is none { "doe's" } else { "both" }
-    unknown = match (family[goat].father, family[goat].mother) {
-      (none, none) => "both parents"
-      (none, some(_)) => "father"
-      (some(_), none) => "mother"
-      (some(_), some(_)) => continue
-    }
-
+    unknown = lacking(family[goat]) else continue
     rows.push((distance, [tag_of(goat), name_of(goat), unknown, side, places_of(drawn, goat)[0]]))
   }
 
@@ -122,4 +126,90 @@ pub fn pair_report(family: [Model], drawn: Drawing, buck: Int, doe: Int) -> Text
     shared_section(family, drawn, buck, doe),
     unknown_section(family, drawn, buck, doe),
   ].join("\n")
+}
+
+// A season in a generated family. Each buck comes with his number, and the limit is over
+// `denominator`.
+pub data Listed { bucks: List<(Int, Int)>, does: List<Int>, limit: Int }
+
+// Every coefficient in a generated family can be written over this.
+pub const denominator = 1 << 14
+
+fn chance_text(top: Int, bottom: Int) -> Text {
+  chance = (top / top.gcd(bottom), bottom / top.gcd(bottom))
+  "{fraction_text(chance)} ({percentage_text(chance)})"
+}
+
+fn label_of(goat: Int) -> Text { "G{goat} {name_of(goat)}".trim_end() }
+
+fn filled_places(family: [Model], goat: Int) -> Text {
+  var places = [family[goat].father, family[goat].mother].map(parent => parent)
+  for side in 0..2 {
+    if places[side] is some(parent) {
+      places.extend([family[parent].father, family[parent].mother])
+    }
+  }
+
+  "{places.count(place => place is not none)} of 6 known"
+}
+
+fn season_unknowns(family: [Model], drawn: Drawing, goats: [Int]) -> Text {
+  var rows = List<(Int, List<Text>)>()
+  for goat in in_drawn_order(family, drawn) {
+    distance = goats.filter_map(start => steps_back(family, start, goat)).min() else continue
+    unknown = lacking(family[goat]) else continue
+    rows.push((distance, [tag_of(goat), name_of(goat), unknown, places_of(drawn, goat)[0]]))
+  }
+
+  "These goats' unknown parents were treated as unrelated, so the true coefficient may be higher:\n"
+    + nearest_first(["Tag", "Name", "Unknown", "Drawn at"], rows)
+}
+
+pub fn plan_report(family: [Model], drawn: Drawing, listed: Listed) -> Text {
+  bucks = listed.bucks.map(buck => buck.0)
+  coefficients = listed.does.map(doe => bucks.map(buck => {
+    (top, bottom) = chance_of_same_gene(family, buck, doe)
+    top * denominator / bottom
+  }))
+
+  choices = best_plan(coefficients, listed.bucks.map(buck => buck.1), listed.limit)
+
+  var placed: List<List<Text>> = [["Doe", "Buck", "Coefficient", "Her ancestors", "His ancestors"]]
+  var others: List<List<Text>> = [["Not placed", "Why", "Least related buck", "Coefficient"]]
+  var loads: List<List<Text>> = [["Buck", "Does"]], sum = 0
+  for at, doe in listed.does {
+    row = coefficients[at]
+    if choices[at] is some(choice) {
+      sum += row[choice]
+      placed.push([
+        label_of(doe),
+        label_of(bucks[choice]),
+        chance_text(row[choice], denominator),
+        filled_places(family, doe),
+        filled_places(family, bucks[choice]),
+      ])
+    } else {
+      why = if row.all(top => top > listed.limit) { "over the limit" } else { "no room" }
+      least = row.find_where(top => row.all(other => top <= other)) else panic("there's a buck")
+      others.push([
+        label_of(doe),
+        why,
+        label_of(bucks[least]),
+        chance_text(row[least], denominator),
+      ])
+    }
+  }
+
+  for at, (buck, number) in listed.bucks {
+    loads.push([label_of(buck), "{choices.count(choice => choice == at)} of {number}"])
+  }
+
+  count = placed.size - 1
+  var summary = "Does placed: {count} of {listed.does.size}\n"
+  if count > 0 {
+    summary.add("Average coefficient: {chance_text(sum, count * denominator)}\n")
+  }
+
+  tables = [placed, others, loads].filter(rows => rows.size > 1).map(rows => lined_up(rows))
+  ([summary] + tables + [season_unknowns(family, drawn, bucks + listed.does)]).join("\n")
 }

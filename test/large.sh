@@ -31,6 +31,21 @@ write_charts 'for (i = 1; i <= 2000; i++) {
 }'
 expect_pair 'kids: 163173215785/1099511627776 '
 
+# A season of 500 does and 20 bucks, in a closed herd of 6,000 goats, has to take under ten seconds.
+# The average was worked out separately, by the Hungarian method.
+write_charts 'for (i = 1; i <= 2750; i++) {
+  older = int((i - 1) / 250) * 250 + 251
+  chart("B" i, "B" older + (i * i + 7 * i) % 251 % 250, "D" older + (i * 13 + 5) % 250)
+  chart("D" i, "B" older + (i * 11 + 3) % 250, "D" older + (i * i * 17 + i) % 257 % 250)
+}'
+{ echo 'limit 0.7%'; seq -f 'buck B%g 24' 20; seq -f 'doe D%g' 500; } > season
+timeout 10 "$PROGRAM" plan season charts > plan
+grep -qx 'Does placed: 480 of 500' plan
+grep -qF 'Average coefficient: 16652957/4026531840 (about 0.41%)' plan
+grep -q '^D1  *B19  *35007/8388608 ' plan
+"$PROGRAM" pair B19 D1 charts > out
+grep -qF 'kids: 35007/8388608 ' out
+
 # 10,000 generations of siblings, where the lines of descent double with each one.
 write_charts 'for (i = 1; i <= 10000; i++) {
   chart("B" i, "B" i + 1, "D" i + 1)

@@ -36,6 +36,9 @@ expect_exit 3 sh -c '"$PROGRAM" check first > /dev/full'
 expect_text err 'pedigree: the output is incomplete'
 expect_exit 3 sh -c '"$PROGRAM" pair УБ-1 УБ-4 first third > /dev/full'
 expect_text err 'pedigree: the output is incomplete'
+printf '%s\n' 'limit 0%' 'buck УБ-1 1' 'doe УБ-4' > season
+expect_exit 3 sh -c '"$PROGRAM" plan season first third > /dev/full'
+expect_text err 'pedigree: the output is incomplete'
 
 expect_exit 0 "$PROGRAM" --help
 expect_text out usage
