@@ -9,6 +9,31 @@ import big { Integer, Nat }
 // how many does each option can take.
 pub data Market { costs: List<List<Integer?>>, capacities: List<Nat> }
 
+pub spec fn count_of(choices: [Size], option: Int) -> Int {
+  choices.count(choice => choice == option)
+}
+
+pub spec fn cost_in(costs: [Integer?], option: Int) -> Int? {
+  if 0 <= option < costs.size and costs[option] is some(cost) { cost.value() } else { none }
+}
+
+// Whether each doe has an option that she can have, and none has more does than it can take.
+pub spec fn Market.allows(self, choices: [Size]) -> Bool {
+  choices.size == @costs.size
+    and (every doe in 0..choices.size { cost_in(@costs[doe], choices[doe]) is not none })
+    and every option in 0..@capacities.size {
+      count_of(choices, option) <= @capacities[option].value()
+    }
+}
+
+// What the first `does` of the choices cost.
+pub spec fn Market.total(self, choices: [Size], does: Int) -> Int {
+  decreases max(does, 0)
+
+  if does <= 0 or does > choices.size or does > @costs.size { return 0 }
+  @total(choices, does - 1) + (cost_in(@costs[does - 1], choices[does - 1]) else 0)
+}
+
 // Each doe's option, and each option's price.
 data Solution { choices: List<Size>, prices: List<Integer> }
 
@@ -17,6 +42,8 @@ data Solution { choices: List<Size>, prices: List<Integer> }
 data Chain { cost: Integer, doe: Size }
 
 fn takers(choices: [Size], option: Size) -> Nat {
+  claim result.value() == count_of(choices, option)
+
   Nat.from_u64(u64(choices.count(choice => choice == option)))
 }
 
@@ -90,7 +117,19 @@ fn Solution.move_along(edit self, chains: [Chain?], end: Size) {
 }
 
 // Whether a doe can have this option, and no other would cost her less, with its price.
-fn is_best_buy(costs: [Integer?], prices: [Integer], choice: Size) -> Bool {
+spec fn is_best_buy(costs: [Integer?], prices: [Integer], choice: Size) -> Bool {
+  costs.size == prices.size
+    and cost_in(costs, choice) is some(paid)
+    and every option in 0..costs.size {
+      if cost_in(costs, option) is some(cost) {
+        paid + prices[choice].value() <= cost + prices[option].value()
+      }
+    }
+}
+
+fn check_buy(costs: [Integer?], prices: [Integer], choice: Size) -> Bool {
+  claim if result { is_best_buy(costs, prices, choice) }
+
   if costs.size != prices.size or choice >= costs.size { return false }
   paid = (costs[choice] else return false).add(prices[choice])
   for option, offer in costs {
@@ -101,7 +140,13 @@ fn is_best_buy(costs: [Integer?], prices: [Integer], choice: Size) -> Bool {
 }
 
 // Whether an option has no more does than it can take, and is free unless it's full.
-fn is_fairly_priced(price: Integer, taken: Nat, capacity: Nat) -> Bool {
+spec fn is_fair(price: Int, taken: Int, capacity: Int) -> Bool {
+  (taken < capacity and price == 0) or (taken == capacity and price >= 0)
+}
+
+fn check_price(price: Integer, taken: Nat, capacity: Nat) -> Bool {
+  claim if result { is_fair(price.value(), taken.value(), capacity.value()) }
+
   match taken.compare(capacity) {
     -1 => price.sign() == 0
     0 => price.sign() >= 0
@@ -109,16 +154,29 @@ fn is_fairly_priced(price: Integer, taken: Nat, capacity: Nat) -> Bool {
   }
 }
 
+spec fn Solution.is_balanced(self, market: Market) -> Bool {
+  @choices.size == market.costs.size
+    and @prices.size == market.capacities.size
+    and (every doe in 0..@choices.size { is_best_buy(market.costs[doe], @prices, @choices[doe]) })
+    and every option in 0..@prices.size {
+      is_fair(
+        @prices[option].value(),
+        count_of(@choices, option),
+        market.capacities[option].value(),
+      )
+    }
+}
+
 fn Solution.is_right_for(self, market: Market) -> Bool {
+  claim if result { @is_balanced(market) }
+
   if @choices.size != market.costs.size or @prices.size != market.capacities.size { return false }
   for doe, choice in @choices {
-    if not is_best_buy(market.costs[doe], @prices, choice) { return false }
+    if not check_buy(market.costs[doe], @prices, choice) { return false }
   }
 
   for option, price in @prices {
-    if not is_fairly_priced(price, takers(@choices, option), market.capacities[option]) {
-      return false
-    }
+    if not check_price(price, takers(@choices, option), market.capacities[option]) { return false }
   }
 
   true
@@ -126,8 +184,78 @@ fn Solution.is_right_for(self, market: Market) -> Bool {
 
 // Returns each doe's option. There has to be some way to give them all one.
 pub fn Market.cheapest(self) -> List<Size> {
+  claim @allows(result)
+  claim every other: List<Size> {
+    if @allows(other) { @total(result, @costs.size) <= @total(other, @costs.size) }
+  }
+
   var found = Solution { choices: [], prices: List.filled(@capacities.size, Integer.from_int(0)) }
   for _ in @costs { found.add_doe(self) }
   if not found.is_right_for(self) { panic("the prices show that the choices are the cheapest") }
+
+  // Other choices cost at least as much with their prices, and their prices add up to no more.
+  prove every other: List<Size> {
+    if @allows(other) {
+      @total(found.choices, @costs.size) <= @total(other, @costs.size)
+    }
+  } by {
+    others_cost_more_with_prices(self, found, other, @costs.size)
+    others_pay_less(self, found, other, @capacities.size)
+  }
+
   found.choices
+}
+
+// The prices that the first `does` pay for the first `options`.
+spec fn bill(prices: [Integer], choices: [Size], does: Int, options: Int) -> Int {
+  decreases max(does, 0)
+
+  if does <= 0 or does > choices.size { return 0 }
+  choice = choices[does - 1]
+  bill(prices, choices, does - 1, options)
+    + if choice < options and choice < prices.size { prices[choice].value() } else { 0 }
+}
+
+proof fn others_cost_more_with_prices(market: Market, found: Solution, other: [Size], does: Int) {
+  require found.is_balanced(market), market.allows(other), 0 <= does <= other.size
+  claim market.total(found.choices, does)
+      + bill(found.prices, found.choices, does, found.prices.size)
+    <= market.total(other, does) + bill(found.prices, other, does, found.prices.size)
+  decreases does
+
+  if does > 0 { others_cost_more_with_prices(market, found, other, does - 1) }
+}
+
+proof fn bill_grows_by_one_option(prices: [Integer], choices: [Size], does: Int, option: Int) {
+  require 0 <= does <= choices.size, 0 <= option < prices.size
+  claim bill(prices, choices, does, option + 1)
+    == bill(prices, choices, does, option)
+      + prices[option].value() * count_of(choices[..does], option)
+  decreases does
+
+  if does > 0 {
+    bill_grows_by_one_option(prices, choices, does - 1, option)
+    prove count_of(choices[..does], option)
+      == count_of(choices[..does - 1], option) + Int(choices[does - 1] == option)
+  }
+}
+
+proof fn no_options_cost_nothing(prices: [Integer], choices: [Size], does: Int) {
+  claim bill(prices, choices, does, 0) == 0
+}
+
+proof fn others_pay_less(market: Market, found: Solution, other: [Size], options: Int) {
+  require found.is_balanced(market), market.allows(other), 0 <= options <= found.prices.size
+  claim bill(found.prices, other, other.size, options)
+    <= bill(found.prices, found.choices, other.size, options)
+  decreases options
+
+  if options == 0 {
+    no_options_cost_nothing(found.prices, other, other.size)
+    no_options_cost_nothing(found.prices, found.choices, other.size)
+  } else {
+    others_pay_less(market, found, other, options - 1)
+    bill_grows_by_one_option(found.prices, other, other.size, options - 1)
+    bill_grows_by_one_option(found.prices, found.choices, other.size, options - 1)
+  }
 }
