@@ -9,6 +9,14 @@ pub spec fn is_same(a: Ratio, b: Ratio) -> Bool {
   a.bottom > 0 and b.bottom > 0 and a.top * b.bottom == b.top * a.bottom
 }
 
+pub spec fn is_at_most(a: Ratio, b: Ratio) -> Bool {
+  a.bottom > 0 and b.bottom > 0 and a.top * b.bottom <= b.top * a.bottom
+}
+
+pub spec fn plus(a: Ratio, b: Ratio) -> Ratio {
+  Ratio { top: a.top * b.bottom + b.top * a.bottom, bottom: a.bottom * b.bottom }
+}
+
 // (a + b) / 2
 pub spec fn mean(a: Ratio, b: Ratio) -> Ratio {
   Ratio { top: a.top * b.bottom + b.top * a.bottom, bottom: 2 * a.bottom * b.bottom }
@@ -80,11 +88,14 @@ pub Fraction is Shown {
 // Returns the numerator that it has over 2^halvings.
 pub fn Fraction.in_units(self, halvings: Size) -> Nat {
   require @halvings <= halvings
+  claim result.value() == @numerator.value() * power(2, halvings - @halvings)
 
   @numerator.shl(halvings - @halvings)
 }
 
 pub fn Fraction.rational(self) -> Rational {
+  claim result.value() == @value()
+
   Rational { top: @numerator, bottom: Nat.from_u64(1).shl(@halvings) }
 }
 

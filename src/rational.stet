@@ -1,10 +1,15 @@
 // Exact chances with any denominator, such as a limit or an average.
 import big { Nat }
+import ./fraction { Ratio }
 
 // top / bottom, which needn't be in lowest terms.
 pub data Rational { top: Nat, bottom: Nat } where not bottom.is_zero()
 
+pub spec fn Rational.value(self) -> Ratio { Ratio { top: @top.value(), bottom: @bottom.value() } }
+
 pub fn Rational.is_at_most(self, other: Rational) -> Bool {
+  claim result == fraction.is_at_most(@value(), other.value())
+
   @top.mul(other.bottom).compare(other.top.mul(@bottom)) <= 0
 }
 
