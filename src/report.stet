@@ -5,6 +5,7 @@ import ./mating { Assessment, Gap, Shared, Side }
 import ./merge { Id }
 import ./planning { SeasonPlan, Unknown }
 import ./rational { Rational }
+import ./season
 import ./warnings
 
 fn format_table(headings: [Str], take rows: List<List<Text>>) -> Text {
@@ -177,6 +178,9 @@ fn unknown_row(goats: Herd, unknown: Unknown) -> List<Text> {
 }
 
 pub fn season_plan(goats: Herd, plan: SeasonPlan) -> Text {
+  proved require plan.is_right_for(goats.pedigree)
+  proved require season.can_breed(goats, plan.season.bucks, plan.season.does)
+
   placed = plan.placed()
   average = planning.average(placed).map(value => "Average coefficient: {with_percentage(value)}\n")
   unknowns = plan.unknowns.map(unknown => unknown_row(goats, unknown))

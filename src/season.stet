@@ -16,6 +16,20 @@ pub data Buck { goat: Id, capacity: Nat }
 // The goats are in the file's order.
 pub data Season { limit: Rational, bucks: List<Buck>, does: List<Id> }
 
+spec fn is_fit_for(goats: Herd, id: Id, role: Role) -> Bool {
+  id < goats.pedigree.goats.size and mating.can_be(goats, goats.pedigree.goats[id].tag, role)
+}
+
+// Whether no goat is listed twice, and `pair` would accept any of the bucks with any of the does.
+pub spec fn can_breed(goats: Herd, bucks: [Buck], does: [Id]) -> Bool {
+  (every buck in bucks {
+    is_fit_for(goats, buck.goat, :father) and not does.has(buck.goat)
+  })
+    and (every doe in does { is_fit_for(goats, doe, :mother) })
+    and bucks.all_distinct(buck => buck.goat)
+    and does.all_distinct(doe => doe)
+}
+
 // The failure for a season that can't be used, with a line to print for each reason.
 pub data BadSeason { messages: List<Text> }
 
@@ -59,6 +73,12 @@ fn read_capacity(word: Str) -> Nat {
 
 // Finds the goat that a line lists, and adds it to `listed`, which has each one's line.
 fn list_goat(goats: Herd, tag: Str, role: Role, line: Int, edit listed: Map<Id, Int>) -> Id {
+  claim if succeeds {
+    is_fit_for(goats, result, role) and not (old listed).has(result) and listed.has(result)
+  }
+
+  claim every id, _ in old listed { listed.has(id) }
+
   id = goats.pedigree.find(tag) else fail BadLine { message: "no chart has the tag {tag}" }
   if listed.get(id) is some(earlier) {
     fail BadLine { message: "{tag} is already listed, on line {earlier}" }
@@ -82,7 +102,16 @@ data Draft {
   listed: Map<Id, Int> = Map(),
 }
 
+spec fn Draft.is_sound(self, goats: Herd) -> Bool {
+  can_breed(goats, @bucks, @does)
+    and (every buck in @bucks { @listed.has(buck.goat) })
+    and every doe in @does { @listed.has(doe) }
+}
+
 fn Draft.add(edit self, goats: Herd, words: [Str], line: Int) {
+  proved require @is_sound(goats)
+  claim @is_sound(goats)
+
   match words {
     ["limit", limit] => {
       if @limit_line is some(earlier) {
@@ -103,8 +132,12 @@ fn Draft.add(edit self, goats: Herd, words: [Str], line: Int) {
 
 // Fails with the problems of all the lines, so that they can be mended together.
 pub fn Season.read(goats: Herd, file: Str, text: Str) -> Season {
+  claim if succeeds { can_breed(goats, result.bucks, result.does) }
+
   var draft = Draft {}, found = List<Problem>(), first_words = Set<Text>()
   for at, line in text.lines() {
+    invariant draft.is_sound(goats)
+
     place = Place { file, line: at + 1 }
     words = unicode.trim(line).split_in(ascii_set(" \t")).filter(word => not word.is_empty())
     first = words.first() else continue
