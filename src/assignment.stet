@@ -233,15 +233,7 @@ proof fn bill_grows_by_one_option(prices: [Integer], choices: [Size], does: Int,
       + prices[option].value() * count_of(choices[..does], option)
   decreases does
 
-  if does > 0 {
-    bill_grows_by_one_option(prices, choices, does - 1, option)
-    prove count_of(choices[..does], option)
-      == count_of(choices[..does - 1], option) + Int(choices[does - 1] == option)
-  }
-}
-
-proof fn no_options_cost_nothing(prices: [Integer], choices: [Size], does: Int) {
-  claim bill(prices, choices, does, 0) == 0
+  if does > 0 { bill_grows_by_one_option(prices, choices, does - 1, option) }
 }
 
 proof fn others_pay_less(market: Market, found: Solution, other: [Size], options: Int) {
@@ -250,10 +242,7 @@ proof fn others_pay_less(market: Market, found: Solution, other: [Size], options
     <= bill(found.prices, found.choices, other.size, options)
   decreases options
 
-  if options == 0 {
-    no_options_cost_nothing(found.prices, other, other.size)
-    no_options_cost_nothing(found.prices, found.choices, other.size)
-  } else {
+  if options > 0 {
     others_pay_less(market, found, other, options - 1)
     bill_grows_by_one_option(found.prices, other, other.size, options - 1)
     bill_grows_by_one_option(found.prices, found.choices, other.size, options - 1)

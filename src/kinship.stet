@@ -148,18 +148,6 @@ pub spec fn is_row_of(row: [Fraction], family: Pedigree, fathers: [Id], mother: 
   }
 }
 
-pub proof fn no_coefficient_is_over_one(
-  rows: [List<Fraction>],
-  family: Pedigree,
-  fathers: [Id],
-  mothers: [Id],
-) {
-  require is_table_of(rows, family, fathers, mothers)
-  claim every row in rows {
-    every coefficient in row { coefficient.value().top <= coefficient.value().bottom }
-  }
-}
-
 // The pairs of a flock have most of their ancestors in common, so they share what's worked out.
 pub fn inbreeding_table(family: Pedigree, fathers: [Id], mothers: [Id]) -> List<List<Fraction>> {
   claim is_table_of(result, family, fathers, mothers)

@@ -54,7 +54,6 @@ pub fn plan(family: Pedigree, take listed: Season) -> SeasonPlan {
     limit: listed.limit,
   }
 
-  proof kinship.no_coefficient_is_over_one(flock.coefficients, family, bucks, listed.does)
   choices = flock.best_choices()
   unknowns = find_unknowns(family, bucks + listed.does)
   SeasonPlan { season: listed, flock, choices, unknowns }

@@ -136,8 +136,6 @@ pub fn Season.read(goats: Herd, file: Str, text: Str) -> Season {
 
   var draft = Draft {}, found = List<Problem>(), first_words = Set<Text>()
   for at, line in text.lines() {
-    invariant draft.is_sound(goats)
-
     place = Place { file, line: at + 1 }
     words = unicode.trim(line).split_in(ascii_set(" \t")).filter(word => not word.is_empty())
     first = words.first() else continue

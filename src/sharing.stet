@@ -187,11 +187,9 @@ pub fn Flock.best_choices(self) -> List<Size> {
   halvings = @finest_halvings()
   market = @market(halvings)
   choices = market.cheapest()
-  proof the_same_choices_are_allowed(self, halvings, market, choices)
   prove every other: List<Size> {
     if @allows(other) { @is_as_good(choices, other) }
   } by {
-    the_same_choices_are_allowed(self, halvings, market, other)
     cheaper_is_better(self, halvings, market, choices, other)
   }
 

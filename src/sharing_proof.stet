@@ -1,16 +1,6 @@
 // Shows that of two allowed plans, the one that costs less is the better by the three rules.
 part of sharing
 
-proof fn the_same_choices_are_allowed(
-  flock: Flock,
-  halvings: Size,
-  market: Market,
-  choices: [Size],
-) {
-  require flock.has_market(halvings, market)
-  claim market.allows(choices) == flock.allows(choices)
-}
-
 spec fn Flock.sum_in_units(self, halvings: Size, choices: [Size], does: Int) -> Int {
   decreases max(does, 0)
 
@@ -41,11 +31,6 @@ proof fn units_are_exact(flock: Flock, halvings: Size, doe: Int, choice: Int) {
   }
 }
 
-proof fn units_add_up(a: Ratio, b: Ratio, x: Int, y: Int, bottom: Int) {
-  require is_same(a, Ratio { top: x, bottom }), is_same(b, Ratio { top: y, bottom })
-  claim is_same(plus(a, b), Ratio { top: x + y, bottom })
-}
-
 proof fn units_keep_the_order(a: Ratio, b: Ratio, x: Int, y: Int, bottom: Int) {
   require is_same(a, Ratio { top: x, bottom }), is_same(b, Ratio { top: y, bottom })
   claim is_at_most(a, b) == (x <= y)
@@ -65,13 +50,6 @@ proof fn the_sum_is_exact(flock: Flock, halvings: Size, choices: [Size], does: I
   if does > 0 {
     the_sum_is_exact(flock, halvings, choices, does - 1)
     units_are_exact(flock, halvings, does - 1, choices[does - 1])
-    units_add_up(
-      flock.sum(choices, does - 1),
-      flock.coefficient(does - 1, choices[does - 1]),
-      flock.sum_in_units(halvings, choices, does - 1),
-      flock.units(halvings, does - 1, choices[does - 1]),
-      power(2, halvings),
-    )
   }
 }
 
