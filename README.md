@@ -1,11 +1,13 @@
 # pedigree
 Merges goats' sideways ancestry charts by ear tag, and catches charts that disagree. For a proposed
 pair, it lists the shared ancestors and gives their kids' inbreeding coefficient as an exact fraction.
+It also plans a breeding season, by sharing out the does among the bucks.
 
 Build it with `stet release -o out/pedigree`, and then run:
 
     out/pedigree check FILE...            # checks that the charts agree, and lists the merged goats
     out/pedigree pair BUCK DOE FILE...    # assesses a pair, given by their tags
+    out/pedigree plan SEASON FILE...      # shares out a season's does among its bucks
 
 For example, `out/pedigree pair MN-301 MN-302 examples/bat.txt examples/oyun.txt` prints:
 
@@ -30,8 +32,65 @@ MN-104  Shar     both parents  doe's   examples/oyun.txt:3
 ```
 
 It exits with 1 if the charts are refused, and says why with a file and line for each problem. It
-exits with 2 for a wrong command line, a pair that can't breed or a file that can't be read, and with
-3 if the output couldn't be written. If a pipe's reader goes away, as with `| head`, it's 141.
+exits with 2 for a wrong command line, a pair that can't breed, a bad season or a file that can't be
+read, and with 3 if the output couldn't be written. If a pipe's reader goes away, as with `| head`,
+it's 141.
+
+## Planning a season
+A season's file has exactly one limit, and at least one buck and one doe. This is
+examples/season.txt:
+
+```
+# Bat's flock
+limit 6.25%
+buck MN-301 2
+buck MN-201 1
+doe MN-302
+doe MN-104
+doe MN-202
+doe MN-102
+```
+
+The limit is the highest coefficient that a pair may have. It's a percentage with any number of
+decimals or a fraction such as `1/16`, from 0 to 100%. A buck's number is the most does that he can
+serve, from 1 up. Lines come in any order, with spaces or tabs between words, and blank lines and
+`#` lines are skipped. A goat has to be in a chart and listed just once, and a buck can't be
+recorded as a mother, or a doe as a father. Every bad line is reported.
+
+Each doe gets one buck or none. The plan places as many does as possible, and then has the lowest
+sum of coefficients. If that leaves a tie, the first doe gets the earliest buck that she can, then
+the second doe, and so on, so list your favourites first.
+
+`out/pedigree plan examples/season.txt examples/bat.txt examples/oyun.txt` prints:
+
+```
+Does placed: 2 of 4
+Average coefficient: 0 (0%)
+
+Doe           Buck          Coefficient  Her ancestors  His ancestors
+MN-104 Shar   MN-301 Altai  0 (0%)       0 of 6 known   5 of 6 known
+MN-202 Saran  MN-201 Bor    0 (0%)       1 of 6 known   2 of 6 known
+
+Not placed      Why             Least related buck  Coefficient
+MN-302 Tsetseg  no room         MN-201 Bor          1/16 (6.25%)
+MN-102 Tsagaan  over the limit  MN-301 Altai        1/8 (12.5%)
+
+Buck          Does
+MN-301 Altai  1 of 2
+MN-201 Bor    1 of 1
+
+These goats' unknown parents were treated as unrelated, so the true coefficient may be higher:
+Tag     Name     Unknown       Drawn at
+MN-102  Tsagaan  both parents  examples/bat.txt:5
+MN-202  Saran    mother        examples/bat.txt:7
+MN-104  Shar     both parents  examples/oyun.txt:3
+MN-101  Khar     both parents  examples/bat.txt:3
+MN-103  Khukh    both parents  examples/bat.txt:10
+```
+
+"5 of 6 known" counts the filled places for a goat's parents and grandparents, since a 0 from empty
+records means little. A doe is "over the limit" if she's over it with every buck, and "no room" means
+that the bucks she could have are full. It exits with 0 even if some does aren't placed.
 
 ## Typing a chart
 Files are UTF-8 text. This is examples/bat.txt:
@@ -109,8 +168,19 @@ label and fork. They stop at the result that's handed over to be worded. These a
   buck and from the doe, and they're in order of the sum of those two.
 - **The unknown parents** are exactly those of the pair and of their ancestors, and there's always at
   least one. Each goat that lacks a parent comes once, with its side, and the nearest come first.
+- **A season's goats.** An accepted season lists no goat twice, and `pair` would accept any of its
+  bucks with any of its does.
+- **A plan's coefficients** equal the same textbook definition as those of `pair`.
+- **A plan's unknown parents** are exactly those of the listed goats and of their ancestors. Each goat
+  that lacks a parent comes once, and those nearest to a listed goat come first.
+
+The search for a plan isn't proved, but its answer is checked on every call, and the program stops
+if the check fails. It's proved that a plan that passes gives each doe one buck or none, with no pair
+over the limit and no buck over his number. It's also proved that no other such plan places more
+does, or as many with a lower sum, or ties on both and is earlier in the season's order.
 
 These are only tested, with examples:
+- Reading a season's lines and numbers, and that a season is refused just when it's bad.
 - Reading the command line and the files, the exit codes, the warnings and the wording of problems.
 - That a chart that can't be read refuses the run and isn't skipped, that a chart starts from a
   tagged goat, and that a file has no two charts of one name.
@@ -127,7 +197,9 @@ These are only tested, with examples and against slow models on generated famili
   fork's last character. There's one exception: if a chart loses its only goat, its heading can pass
   to the chart below, and mislead an arrow that has no tag.
 - That the textbook definition matches a count of all the ways that genes can be inherited.
-- The printed reports, word for word, with their names, places, percentages and order of ties.
+- That the search finds a plan that passes the check, and that it's the one that trying them all finds.
+- The printed reports, word for word, with their names, places, percentages and order of ties. For a
+  plan, that includes the average, the counts, and each other doe's reason and least related buck.
 
 It isn't proved that every run finishes, or that none stops at one of the program's own run-time
 checks, such as that a branch never leads to an unknown goat. No tested chart makes one fail. And a
@@ -139,3 +211,7 @@ ancestors are spread through both ancestries, time and memory grow with the squa
 if there are few of those. With five bucks as the fathers of 2% of the oldest kids, 8,000 goats take
 0.1 seconds, and 130,000 take 14 seconds and 3 GB. In a closed herd, 20 generations of 500 goats
 take a second and 150 MB, and of 2,000 goats, 14 seconds and 2 GB.
+
+Planning 500 does and 20 bucks in a closed herd of 6,000 goats takes under a second and about
+100 MB. The worst such charts that were tried, with 3,000 tangled generations, took 5 seconds and
+2.4 GB. With 5,000 does, 100 bucks and four generations of 10,000 goats, it's 9 seconds and 1.2 GB.
