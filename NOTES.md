@@ -1,7 +1,7 @@
 # Notes
 
 ## Open questions about the spec
-None.
+- What should `plan` do if a kept pair is over the limit, or more does are kept with a buck than his number? The ticket says that the plan keeps her with her buck, but doesn't lift rule 9, and both can't hold. For now the season is refused with 2, at her line, so that the herder chooses what to change. The other ways would be to leave her unplaced, or to let `with` override the limit and the number.
 
 ## Rules that must always hold
 1. A goat gets the father drawn above it and the mother drawn below it. A branch or a continuation that leads nowhere is refused, and never guessed at.
@@ -13,8 +13,9 @@ None.
 7. A result names every unknown parent that it treated as unrelated.
 8. If each goat with a parent has a fork and its branches line up with the fork's last character, losing any one line never gives a goat a wrong parent. The one exception is that a chart that loses its only goat can pass its heading to the chart below, and mislead an arrow that has no tag.
 9. No plan has a pair over the limit, a buck over his number, a doe twice, or a pair that `pair` refuses.
-10. No other allowed plan places more does, or as many with a lower sum of coefficients.
+10. No other allowed plan that keeps the same pairs places more does, or as many with a lower sum of coefficients.
 11. Each pair's coefficient in a plan is the one that `pair` gives, and the report names every unknown parent behind it.
+12. A doe whose line names a buck is never given a different one, or left out of a plan.
 
 ## Other rules
 - A problem anywhere in the given files refuses them all, even if it's outside the pair's ancestry.
@@ -40,7 +41,9 @@ None.
 - Warnings are a part of the report on standard output, and don't change the exit code.
 - Of the plans that rule 10 leaves, the one chosen gives the first doe the earliest buck, then the second doe, and so on. Any buck comes before none.
 - A season's numbers are in the digits 0 to 9, with no sign or commas, and may be of any length. A percentage's point needs a digit on each side. A bare number, even 0, isn't a limit.
-- A season's words `limit`, `buck` and `doe` are in lower case. A `#` only starts a comment if nothing but spaces or tabs comes before it, and as in a chart, a comment can't have a control character.
+- A season's words `limit`, `buck`, `doe` and `with` are in lower case. A `#` only starts a comment if nothing but spaces or tabs comes before it, and as in a chart, a comment can't have a control character.
 - Each bad line of a season gets one problem. A line with a bad number still counts as the first limit, or as listing its tag, but a line of another form doesn't. The limit, bucks or does are only called missing if no line starts with their word.
+- A `with` line's problem is the first of these: the doe herself, a buck that no line lists, a pair over the limit, and a buck whose number is used up by earlier kept does. A doe whose line is bad uses none of his number, but still counts as listed.
+- If a buck's line has a bad tag or number, the lines that name him aren't blamed for it. Their pairs are checked once it's mended, as are all the pairs' coefficients if the limit is bad.
 - A season that can't be read exits 2 even if the charts would be refused, as any file that can't be read does.
 - A plan's warnings are about all the tags in the charts, as in `pair`. Its counts have no commas, and a buck's number has no leading zeros.
