@@ -15,10 +15,25 @@ fn all_plans(does: Int, bucks: Int) -> List<Choices> {
   plans
 }
 
+fn keeps_pairs(plan: Choices, kept: Choices) -> Bool {
+  for doe, buck in kept {
+    if buck is not none and plan[doe] != buck { return false }
+  }
+
+  true
+}
+
 // There's a row of coefficients for each doe. They and the limit are over one denominator.
-pub fn best_plan(coefficients: [List<Int>], capacities: [Int], limit: Int) -> Choices {
-  var best = Choices(), most_placed = -1, lowest_sum = 0
+// `kept` has the buck that each doe's line names. It returns none if no plan is allowed.
+pub fn best_plan(
+  coefficients: [List<Int>],
+  capacities: [Int],
+  limit: Int,
+  kept: Choices,
+) -> Choices? {
+  var best: Choices? = none, most_placed = -1, lowest_sum = 0
   for plan in all_plans(coefficients.size, capacities.size) {
+    if not keeps_pairs(plan, kept) { continue }
     var paired = List<Int>(), room = copy capacities
     for doe, choice in plan {
       buck = choice else continue

@@ -172,7 +172,8 @@ pub fn plan_report(family: [Model], drawn: Drawing, listed: Listed) -> Text {
     top * denominator / bottom
   }))
 
-  choices = best_plan(coefficients, listed.bucks.map(buck => buck.1), listed.limit)
+  choices = best_plan(coefficients, listed.bucks.map(buck => buck.1), listed.limit, [])
+    else panic("a plan may place nobody")
 
   var placed: List<List<Text>> = [["Doe", "Buck", "Coefficient", "Her ancestors", "His ancestors"]]
   var others: List<List<Text>> = [["Not placed", "Why", "Least related buck", "Coefficient"]]

@@ -52,6 +52,7 @@ pub fn plan(family: Pedigree, take listed: Season) -> SeasonPlan {
     coefficients: kinship.inbreeding_table(family, bucks, listed.does),
     capacities: listed.bucks.map(buck => buck.capacity),
     limit: listed.limit,
+    kept_with: listed.does.map(_ => none),
   }
 
   choices = flock.best_choices()

@@ -6,17 +6,27 @@ import ./assignment { Market, cost_in, count_of }
 import ./fraction { Fraction, Ratio, is_at_most, is_same, plus }
 import ./rational { Rational }
 
-// `coefficients` has a row for each doe, and a column for each buck's capacity.
-pub data Flock { coefficients: List<List<Fraction>>, capacities: List<Nat>, limit: Rational }
+// `coefficients` has a row for each doe, and a column for each buck's capacity. `kept_with` has,
+// for each doe, the position of the buck that she has to have, if there is one.
+pub data Flock {
+  coefficients: List<List<Fraction>>,
+  capacities: List<Nat>,
+  limit: Rational,
+  kept_with: List<Size?>,
+}
 
 // A doe's choice is her buck's position, or this, which comes after all the bucks.
 pub fn Flock.no_buck(self) -> Size { @capacities.size }
 
 pub spec fn Flock.is_complete(self) -> Bool {
-  every row in @coefficients {
-    row.size == @capacities.size
-      and every coefficient in row { coefficient.value().top <= coefficient.value().bottom }
-  }
+  @kept_with.size == @coefficients.size
+    and (every kept in @kept_with {
+      if kept is some(buck) { buck < @capacities.size }
+    })
+    and every row in @coefficients {
+      row.size == @capacities.size
+        and every coefficient in row { coefficient.value().top <= coefficient.value().bottom }
+    }
 }
 
 // The coefficient that a choice adds to the sum, which is 0 for no buck.
@@ -29,11 +39,16 @@ pub spec fn Flock.coefficient(self, doe: Int, choice: Int) -> Ratio {
 }
 
 pub spec fn Flock.may_have(self, doe: Int, choice: Int) -> Bool {
+  if 0 <= doe < @kept_with.size and @kept_with[doe] is some(buck) and choice != buck {
+    return false
+  }
+
   choice == @capacities.size
     or (0 <= choice < @capacities.size and is_at_most(@coefficient(doe, choice), @limit.value()))
 }
 
-// Whether each doe has one buck or none, no pair is over the limit, and no buck over his number.
+// Whether each kept doe has her buck and each other doe one or none, no pair is over the limit, and
+// no buck over his number.
 pub spec fn Flock.allows(self, choices: [Size]) -> Bool {
   choices.size == @coefficients.size
     and (every doe in 0..choices.size { @may_have(doe, choices[doe]) })
@@ -158,15 +173,17 @@ fn Flock.market(self, halvings: Size) -> Market {
     }
 
     digit = base.pow(does - 1 - doe)
+    kept = @kept_with[doe]
     var row = List<Integer?>()
     for buck, coefficient in coefficients {
       invariant row.size == buck and @has_costs(halvings, doe, row)
 
       units = coefficient.in_units(halvings)
-      row.push(if @permits(coefficient) { weigh(units, above_choices, buck, digit) } else { none })
+      is_open = (kept is none or kept == buck) and @permits(coefficient)
+      row.push(if is_open { weigh(units, above_choices, buck, digit) } else { none })
     }
 
-    row.push(weigh(left_out, above_choices, @no_buck(), digit))
+    row.push(if kept is none { weigh(left_out, above_choices, @no_buck(), digit) } else { none })
     costs.push(row)
   }
 
@@ -179,7 +196,7 @@ fn weigh(units: Nat, above_choices: Nat, choice: Size, digit: Nat) -> Integer {
   units.mul(above_choices).add(Nat.from_u64(u64(choice)).mul(digit)).to_integer()
 }
 
-// Returns each doe's choice.
+// Returns each doe's choice. The kept pairs have to be within the limit and the bucks' numbers.
 pub fn Flock.best_choices(self) -> List<Size> {
   proved require @is_complete()
   claim @is_best(result)
