@@ -17,11 +17,13 @@ pub data SeasonPlan { season: Season, flock: Flock, choices: List<Size>, unknown
 
 pub spec fn SeasonPlan.is_right_for(self, family: Pedigree) -> Bool {
   bucks = @season.bucks.map(buck => buck.goat)
+  does = @season.does.map(doe => doe.goat)
   @flock.limit == @season.limit
     and @flock.capacities == @season.bucks.map(buck => buck.capacity)
-    and kinship.is_table_of(@flock.coefficients, family, bucks, @season.does)
+    and @flock.kept_with == @season.does.map(doe => doe.kept_with)
+    and kinship.is_table_of(@flock.coefficients, family, bucks, does)
     and @flock.is_best(@choices)
-    and are_the_unknowns(@unknowns, family, bucks + @season.does)
+    and are_the_unknowns(@unknowns, family, bucks + does)
 }
 
 // Whether the list has, once each, just the goats in these goats' ancestry that lack a parent.
@@ -48,15 +50,16 @@ pub fn plan(family: Pedigree, take listed: Season) -> SeasonPlan {
   claim result.season == old listed and result.is_right_for(family)
 
   bucks = listed.bucks.map(buck => buck.goat)
+  does = listed.does.map(doe => doe.goat)
   flock = Flock {
-    coefficients: kinship.inbreeding_table(family, bucks, listed.does),
+    coefficients: kinship.inbreeding_table(family, bucks, does),
     capacities: listed.bucks.map(buck => buck.capacity),
     limit: listed.limit,
-    kept_with: listed.does.map(_ => none),
+    kept_with: listed.does.map(doe => doe.kept_with),
   }
 
   choices = flock.best_choices()
-  unknowns = find_unknowns(family, bucks + listed.does)
+  unknowns = find_unknowns(family, bucks + does)
   SeasonPlan { season: listed, flock, choices, unknowns }
 }
 

@@ -1,5 +1,5 @@
 import ./merge { Goat }
-import ./season { Buck }
+import ./season { Buck, Doe }
 
 // 0 is the father of 2, 3 and 5, and also the grandfather of 5 through 3. 4 and 6 are no relation.
 fn sample() -> Pedigree {
@@ -19,7 +19,11 @@ fn sample() -> Pedigree {
 fn plan_for(bucks: [Id], does: [Id]) -> SeasonPlan {
   one = Nat.from_u64(1)
   limit = Rational { top: one, bottom: Nat.from_u64(4) }
-  plan(sample(), Season { limit, bucks: bucks.map(goat => Buck { goat, capacity: one }), does })
+  plan(sample(), Season {
+    limit,
+    bucks: bucks.map(goat => Buck { goat, capacity: one }),
+    does: does.map(goat => Doe { goat }),
+  })
 }
 
 test "the average is of the does that are placed" {

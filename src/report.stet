@@ -129,10 +129,10 @@ fn placed_does(goats: Herd, plan: SeasonPlan) -> Text {
     if choice == plan.flock.no_buck() { continue }
     (doe, buck) = (plan.season.does[at], plan.season.bucks[choice].goat)
     rows.push([
-      tag_and_name(goats, doe),
-      tag_and_name(goats, buck),
+      tag_and_name(goats, doe.goat),
+      tag_and_name(goats, buck) + if doe.kept_with is none { "" } else { " (kept)" },
       with_percentage(plan.flock.coefficients[at][choice].rational()),
-      known_ancestors(goats, doe),
+      known_ancestors(goats, doe.goat),
       known_ancestors(goats, buck),
     ])
   }
@@ -147,7 +147,7 @@ fn other_does(goats: Herd, plan: SeasonPlan) -> Text {
     least = plan.least_related(at)
     coefficient = plan.flock.coefficients[at][least]
     rows.push([
-      tag_and_name(goats, plan.season.does[at]),
+      tag_and_name(goats, plan.season.does[at].goat),
       if plan.flock.permits(coefficient) { "no room" } else { "over the limit" },
       tag_and_name(goats, plan.season.bucks[least].goat),
       with_percentage(coefficient.rational()),

@@ -13,21 +13,24 @@ import ./row { Role }
 // `capacity` is the most does that he can serve.
 pub data Buck { goat: Id, capacity: Nat }
 
+// `kept_with` is the position among the bucks of the one that her line names.
+pub data Doe { goat: Id, kept_with: Size? = none }
+
 // The goats are in the file's order.
-pub data Season { limit: Rational, bucks: List<Buck>, does: List<Id> }
+pub data Season { limit: Rational, bucks: List<Buck>, does: List<Doe> }
 
 spec fn is_fit_for(goats: Herd, id: Id, role: Role) -> Bool {
   id < goats.pedigree.goats.size and mating.can_be(goats, goats.pedigree.goats[id].tag, role)
 }
 
 // Whether no goat is listed twice, and `pair` would accept any of the bucks with any of the does.
-pub spec fn can_breed(goats: Herd, bucks: [Buck], does: [Id]) -> Bool {
+pub spec fn can_breed(goats: Herd, bucks: [Buck], does: [Doe]) -> Bool {
   (every buck in bucks {
-    is_fit_for(goats, buck.goat, :father) and not does.has(buck.goat)
+    is_fit_for(goats, buck.goat, :father) and every doe in does { doe.goat != buck.goat }
   })
-    and (every doe in does { is_fit_for(goats, doe, :mother) })
+    and (every doe in does { is_fit_for(goats, doe.goat, :mother) })
     and bucks.all_distinct(buck => buck.goat)
-    and does.all_distinct(doe => doe)
+    and does.all_distinct(doe => doe.goat)
 }
 
 // The failure for a season that can't be used, with a line to print for each reason.
@@ -93,19 +96,24 @@ fn list_goat(goats: Herd, tag: Str, role: Role, line: Int, edit listed: Map<Id, 
   id
 }
 
-// What the lines have said so far.
+// A line that names a doe's buck. `doe` is her position, and `buck` his tag.
+data Request { doe: Size, buck: Text, line: Int }
+
+// What the lines have said so far. `buck_tags` includes those of bad `buck` lines.
 data Draft {
   limit: Rational? = none,
   limit_line: Int? = none,
   bucks: List<Buck> = [],
-  does: List<Id> = [],
+  does: List<Doe> = [],
   listed: Map<Id, Int> = Map(),
+  buck_tags: Set<Text> = Set(),
+  requests: List<Request> = [],
 }
 
 spec fn Draft.is_sound(self, goats: Herd) -> Bool {
   can_breed(goats, @bucks, @does)
     and (every buck in @bucks { @listed.has(buck.goat) })
-    and every doe in @does { @listed.has(doe) }
+    and every doe in @does { @listed.has(doe.goat) }
 }
 
 fn Draft.add(edit self, goats: Herd, words: [Str], line: Int) {
@@ -122,12 +130,34 @@ fn Draft.add(edit self, goats: Herd, words: [Str], line: Int) {
       @limit = read_limit(limit)
     }
     ["buck", tag, capacity] => {
+      @buck_tags.add(tag)
       goat = list_goat(goats, tag, :father, line, edit @listed)
       @bucks.push(Buck { goat, capacity: read_capacity(capacity) })
     }
-    ["doe", tag] => @does.push(list_goat(goats, tag, :mother, line, edit @listed))
-    else => fail BadLine { message: "expected `limit AMOUNT`, `buck TAG NUMBER` or `doe TAG`" }
+    ["doe", tag] => @does.push(Doe { goat: list_goat(goats, tag, :mother, line, edit @listed) })
+    ["doe", tag, "with", buck] => {
+      goat = list_goat(goats, tag, :mother, line, edit @listed)
+      @requests.push(Request { doe: @does.size, buck, line })
+      @does.push(Doe { goat })
+    }
+    else => fail BadLine {
+      message: "expected `limit AMOUNT`, `buck TAG NUMBER`, `doe TAG` or `doe TAG with BUCK`",
+    }
   }
+}
+
+// Keeps a doe with her buck. It comes after all the lines, since his may be below hers.
+fn Draft.keep(edit self, goats: Herd, request: Request) {
+  proved require @is_sound(goats)
+  claim @is_sound(goats)
+
+  if not @buck_tags.has(request.buck) {
+    fail BadLine { message: "{request.buck} needs his own line, `buck {request.buck} NUMBER`" }
+  }
+
+  // If he isn't found, his own line is bad, and refuses the season.
+  buck = @bucks.find_where(listed => goats.tag(listed.goat) == request.buck) else return
+  @does[request.doe].kept_with = buck
 }
 
 // Fails with the problems of all the lines, so that they can be mended together.
@@ -151,6 +181,13 @@ pub fn Season.read(goats: Herd, file: Str, text: Str) -> Season {
     }
   }
 
+  for request in copy draft.requests {
+    draft.keep(goats, request) catch bad {
+      found.push(Problem { place: Place { file, line: request.line }, message: bad.message })
+    }
+  }
+
+  found.sort_by(problem => problem.place.line)
   var messages = found.map(problem => "{problem}")
   for word in ["limit", "buck", "doe"] {
     if not first_words.has(word) {

@@ -10,7 +10,11 @@ fn outcome(text: Str) -> Text {
   goats = sample()
   found = Season.read(goats, "s", text) catch bad { return bad.messages.join("\n") }
   bucks = found.bucks.map(buck => "{goats.tag(buck.goat)} {buck.capacity}")
-  does = found.does.map(doe => "{goats.tag(doe)}")
+  does = found.does.map(doe => {
+    kept = doe.kept_with.map(buck => " with {goats.tag(found.bucks[buck].goat)}")
+    "{goats.tag(doe.goat)}{kept else ""}"
+  })
+
   "{found.limit}; {bucks.join(", ")}; {does.join(", ")}"
 }
 
@@ -84,9 +88,24 @@ test "a buck's number is a whole one from 1 up" {
 }
 
 test "a line of another form is refused" {
-  line = each("limit", "limit 5 %", "buck B2", "buck B2 1 2", "doe", "doe Д2 # new", "Doe Д2", "Д2")
+  line = each(
+    "limit",
+    "limit 5 %",
+    "buck B2",
+    "buck B2 1 2",
+    "doe",
+    "doe Д2 # new",
+    "Doe Д2",
+    "Д2",
+    "doe Д2 with",
+    "doe Д2 with B1 B2",
+    "doe Д2 With B1",
+    "doe Д2 B1",
+    "doe with B1",
+    "buck B2 1 with D1",
+  )
   expect outcome("limit 5%\nbuck B1 1\ndoe D1\n{line}")
-    == "s:4: expected `limit AMOUNT`, `buck TAG NUMBER` or `doe TAG`"
+    == "s:4: expected `limit AMOUNT`, `buck TAG NUMBER`, `doe TAG` or `doe TAG with BUCK`"
 }
 
 test "a comment can't hide a doe behind another kind of line break" {
@@ -120,4 +139,29 @@ test "a season says which of its parts are missing" {
   expect outcome("buck B1 1\ndoe D1\n# limit 5%") == "s: there's no limit"
   expect outcome("limit 5%\ndoe D1") == "s: there's no buck"
   expect outcome("limit 5%\nbuck B9 1") == "s:2: no chart has the tag B9\ns: there's no doe"
+}
+
+test "a doe's line may name a buck whose line is before or after hers, and so may another's" {
+  expect outcome("limit 5%\nbuck B1 1\ndoe D1\twith  B2\ndoe A2 with B2\nbuck B2 2\ndoe Д2 with B1")
+    == "1/20; B1 1, B2 2; D1 with B2, A2 with B2, Д2 with B1"
+}
+
+test "a buck that's named needs his own line, and that's reported in the order of the lines" {
+  buck = each("B2", "B9", "b1", "D1", "Д2")
+  expect outcome("limit 5%\nbuck B1 1\ndoe D1 with {buck}\ndoe D1\ndoe Д2").lines() == [
+    "s:3: {buck} needs his own line, `buck {buck} NUMBER`",
+    "s:4: D1 is already listed, on line 3",
+  ]
+}
+
+test "a kept doe has the same checks as any other, and they come first" {
+  (doe, buck) = (each("D1", "B1", "d1", "A1"), each("B1", "B2"))
+  start = "limit 5%\nbuck B1 1\ndoe D1\ndoe {doe}"
+  expect outcome("{start} with {buck}") == outcome(start)
+}
+
+test "a doe's line isn't blamed for her buck's bad tag or number" {
+  (buck, number) = each(("B1", 0), ("B9", 1), ("A2", 1))
+  start = "limit 5%\nbuck {buck} {number}\ndoe D1"
+  expect outcome("{start} with {buck}") == outcome(start)
 }
