@@ -739,6 +739,16 @@ test "a bad line that names a buck is refused with 2" with scenarios {
   expect_plan(listed, [("herd.txt", small_herd)], CommandResult { exit_code: 2, stderr })
 }
 
+test "a kept pair can't override the limit or a buck's number" with scenarios {
+  listed = "limit 10%\nbuck B1 1\nbuck B2 2\ndoe D1 with B1\ndoe D2 with B2\ndoe D4 with B1\n"
+  stderr = """
+    season.txt:5: D2 can't be kept with B2, since their coefficient of 1/8 (12.5%) is over the limit
+    season.txt:6: D4 can't be kept with B1, since earlier lines have used up his number, 1
+
+    """
+  expect_plan(listed, [("herd.txt", small_herd)], CommandResult { exit_code: 2, stderr })
+}
+
 test "plan prints the best plan for a generated family" (plan: Plan, style: Style) with scenarios {
   family = family_from(plan)
   drawn = draw(family, style)

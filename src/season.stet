@@ -3,7 +3,9 @@ import big { Nat }
 import printf
 import system
 import unicode
+import ./fraction { Fraction }
 import ./herd { Herd }
+import ./kinship
 import ./mating
 import ./merge { Id }
 import ./problems { Place, Problem }
@@ -146,8 +148,9 @@ fn Draft.add(edit self, goats: Herd, words: [Str], line: Int) {
   }
 }
 
-// Keeps a doe with her buck. It comes after all the lines, since his may be below hers.
-fn Draft.keep(edit self, goats: Herd, request: Request) {
+// Keeps a doe with her buck, if a plan could have that pair. `coefficients` are hers with each
+// buck.
+fn Draft.keep(edit self, goats: Herd, request: Request, coefficients: [Fraction]) {
   proved require @is_sound(goats)
   claim @is_sound(goats)
 
@@ -157,7 +160,44 @@ fn Draft.keep(edit self, goats: Herd, request: Request) {
 
   // If he isn't found, his own line is bad, and refuses the season.
   buck = @bucks.find_where(listed => goats.tag(listed.goat) == request.buck) else return
+  (coefficient, capacity) = (coefficients[buck].rational(), @bucks[buck].capacity)
+  pair = "{goats.tag(@does[request.doe].goat)} can't be kept with {request.buck}"
+  if @limit is some(limit) and not coefficient.is_at_most(limit) {
+    fail BadLine {
+      message: "{pair}, since their coefficient of {coefficient} ({coefficient.percentage()}) "
+        + "is over the limit",
+    }
+  }
+
+  kept = @does.count(doe => doe.kept_with == buck)
+  if Nat.from_u64(u64(kept)).compare(capacity) >= 0 {
+    fail BadLine { message: "{pair}, since earlier lines have used up his number, {capacity}" }
+  }
+
   @does[request.doe].kept_with = buck
+}
+
+// Returns the problems of the lines that name a buck. It needs all the lines first, since his and
+// the limit's may come after hers.
+fn Draft.keep_all(edit self, goats: Herd, file: Str) -> List<Problem> {
+  proved require @is_sound(goats)
+  claim @is_sound(goats)
+
+  if @requests.is_empty() { return [] }
+  coefficients = kinship.inbreeding_table(
+    goats.pedigree,
+    @bucks.map(buck => buck.goat),
+    @requests.map(request => @does[request.doe].goat),
+  )
+
+  var found = List<Problem>()
+  for at, request in copy @requests {
+    @keep(goats, request, coefficients[at]) catch bad {
+      found.push(Problem { place: Place { file, line: request.line }, message: bad.message })
+    }
+  }
+
+  found
 }
 
 // Fails with the problems of all the lines, so that they can be mended together.
@@ -181,12 +221,7 @@ pub fn Season.read(goats: Herd, file: Str, text: Str) -> Season {
     }
   }
 
-  for request in copy draft.requests {
-    draft.keep(goats, request) catch bad {
-      found.push(Problem { place: Place { file, line: request.line }, message: bad.message })
-    }
-  }
-
+  found.append(draft.keep_all(goats, file))
   found.sort_by(problem => problem.place.line)
   var messages = found.map(problem => "{problem}")
   for word in ["limit", "buck", "doe"] {

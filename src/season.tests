@@ -165,3 +165,26 @@ test "a doe's line isn't blamed for her buck's bad tag or number" {
   start = "limit 5%\nbuck {buck} {number}\ndoe D1"
   expect outcome("{start} with {buck}") == outcome(start)
 }
+
+test "a kept pair may be at the limit, but not over it" {
+  start = "doe A2 with B1\nbuck B2 1\nbuck B1 1\nlimit"
+  expect outcome("{start} 25%") == "1/4; B2 1, B1 1; A2 with B1"
+  expect outcome("{start} {each("24.9999999999999999999999%", "0%")}")
+    == "s:1: A2 can't be kept with B1, since their coefficient of 1/4 (25%) is over the limit"
+}
+
+test "each kept doe beyond her buck's number is refused" {
+  does = "doe Д2 with B2\ndoe D1 with B2\ndoe A2 with B2\nlimit 0%"
+  expect outcome("{does}\nbuck B2 3") == "0; B2 3; Д2 with B2, D1 with B2, A2 with B2"
+  expect outcome("{does}\nbuck B2 1").lines() == [
+    "s:2: D1 can't be kept with B2, since earlier lines have used up his number, 1",
+    "s:3: A2 can't be kept with B2, since earlier lines have used up his number, 1",
+  ]
+}
+
+test "pairs that can't be kept are reported with other bad lines, which use none of a number" {
+  does = "doe A2 with B1\ndoe A1 with B1\ndoe D1 with B1\ndoe Д2 with B1\nbuck B1 1"
+  places = each(("5%", "s:1 s:2 s:4"), ("25%", "s:2 s:3 s:4"), ("5", "s:2 s:3 s:4 s:6"))
+  expect outcome("{does}\nlimit {places.0}").lines().map(line => "{line[..3]}").join(" ")
+    == places.1
+}
