@@ -754,20 +754,35 @@ test "plan prints the best plan for a generated family" (plan: Plan, style: Styl
   drawn = draw(family, style)
   var rng = random.new(style.seed), goats = List.filled_by(family.size, goat => Int(goat))
   rng.shuffle(edit goats)
-  bucks = goats.filter(goat => goat % 2 == 0)
-  does = goats.filter(goat => goat % 2 == 1)
+  bucks = goats
+    .filter(goat => goat % 2 == 0)
+    .first_items(1 + rng.below(3))
+    .map(buck => (buck, 1 + rng.below(2)))
+  does = copy goats.filter(goat => goat % 2 == 1).first_items(1 + rng.below(6))
+  may_keep = each(false, true)
   listed = Listed {
-    bucks: bucks.first_items(1 + rng.below(3)).map(buck => (buck, 1 + rng.below(2))),
-    does: does.first_items(1 + rng.below(6)),
+    bucks,
+    does,
     limit: rng.below(7) * denominator / 16,
+    kept: does.map(_ => if may_keep and rng.below(2) == 0 { rng.below(bucks.size) } else { none }),
   }
 
-  lines = listed.does.map(doe => "doe G{doe}")
-    + ["limit {listed.limit}/{denominator}"]
-    + listed.bucks.map(((buck, number)) => "buck G{buck} {number}")
+  var lines = List<Text>()
+  for at, doe in does {
+    kept = listed.kept[at].map(buck => " with G{bucks[buck].0}")
+    lines.push("doe G{doe}{kept else ""}")
+  }
+
+  lines.push("limit {listed.limit}/{denominator}")
+  lines.append(bucks.map(((buck, number)) => "buck G{buck} {number}"))
   scenarios.run(main, autostart: false, () => {
     write_file("season", lines.join("\n"))
-    expect run_command("plan season {write_charts(drawn)}")
-      == CommandResult { stdout: plan_report(family, drawn, listed) }
+    run = run_command("plan season {write_charts(drawn)}")
+    if plan_report(family, drawn, listed) is some(stdout) {
+      expect run == CommandResult { stdout }
+    } else {
+      expect run.exit_code == 2 and run.stdout.is_empty()
+      expect run.stderr.contains(" can't be kept with ")
+    }
   })
 }

@@ -2,7 +2,7 @@
 // code.
 import ./drawing { Drawing, name_of }
 import ./families { Model, chance_of_same_gene, fraction_text, steps_back }
-import ./plain_plans { best_plan }
+import ./plain_plans { Choices, best_plan }
 
 // Every character in these tables is one column wide.
 fn lined_up(rows: [List<Text>]) -> Text {
@@ -129,8 +129,8 @@ pub fn pair_report(family: [Model], drawn: Drawing, buck: Int, doe: Int) -> Text
 }
 
 // A season in a generated family. Each buck comes with his number, and the limit is over
-// `denominator`.
-pub data Listed { bucks: List<(Int, Int)>, does: List<Int>, limit: Int }
+// `denominator`. `kept` has the position of the buck that each doe's line names.
+pub data Listed { bucks: List<(Int, Int)>, does: List<Int>, limit: Int, kept: Choices }
 
 // Every coefficient in a generated family can be written over this.
 pub const denominator = 1 << 14
@@ -165,15 +165,15 @@ fn season_unknowns(family: [Model], drawn: Drawing, goats: [Int]) -> Text {
     + nearest_first(["Tag", "Name", "Unknown", "Drawn at"], rows)
 }
 
-pub fn plan_report(family: [Model], drawn: Drawing, listed: Listed) -> Text {
+// Returns none if no allowed plan keeps the pairs.
+pub fn plan_report(family: [Model], drawn: Drawing, listed: Listed) -> Text? {
   bucks = listed.bucks.map(buck => buck.0)
   coefficients = listed.does.map(doe => bucks.map(buck => {
     (top, bottom) = chance_of_same_gene(family, buck, doe)
     top * denominator / bottom
   }))
 
-  choices = best_plan(coefficients, listed.bucks.map(buck => buck.1), listed.limit, [])
-    else panic("a plan may place nobody")
+  choices = try best_plan(coefficients, listed.bucks.map(buck => buck.1), listed.limit, listed.kept)
 
   var placed: List<List<Text>> = [["Doe", "Buck", "Coefficient", "Her ancestors", "His ancestors"]]
   var others: List<List<Text>> = [["Not placed", "Why", "Least related buck", "Coefficient"]]
@@ -184,7 +184,11 @@ pub fn plan_report(family: [Model], drawn: Drawing, listed: Listed) -> Text {
       sum += row[choice]
       placed.push([
         label_of(doe),
-        label_of(bucks[choice]),
+        if listed.kept[at] is none {
+          label_of(bucks[choice])
+        } else {
+          "{label_of(bucks[choice])} (kept)"
+        },
         chance_text(row[choice], denominator),
         filled_places(family, doe),
         filled_places(family, bucks[choice]),

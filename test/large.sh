@@ -46,6 +46,18 @@ grep -q '^D1  *B19  *35007/8388608 ' plan
 "$PROGRAM" pair B19 D1 charts > out
 grep -qF 'kids: 35007/8388608 ' out
 
+# With the last 100 does kept, five to a buck, the others get just what they would without those
+# does, if each buck's number were five lower.
+pairs_in() { awk '/ of 6 known$/ { print "doe", $1, ($3 == "(kept)" ? "with" : "gets"), $2 }' "$1"; }
+seq 401 500 | awk '{ print "doe D" $1, "with B" $1 % 20 + 1 }' > kept
+{ echo 'limit 25%'; seq -f 'buck B%g 24' 20; seq -f 'doe D%g' 400; cat kept; } > season
+timeout 10 "$PROGRAM" plan season charts > plan
+grep -qx 'Does placed: 480 of 500' plan
+{ echo 'limit 25%'; seq -f 'buck B%g 19' 20; seq -f 'doe D%g' 400; } > season
+"$PROGRAM" plan season charts > others
+{ pairs_in others; cat kept; } > expected
+pairs_in plan | cmp - expected
+
 # 10,000 generations of siblings, where the lines of descent double with each one.
 write_charts 'for (i = 1; i <= 10000; i++) {
   chart("B" i, "B" i + 1, "D" i + 1)
