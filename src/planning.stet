@@ -47,7 +47,15 @@ pub spec fn is_nearest(family: Pedigree, goats: [Id], ancestor: Id, distance: In
 }
 
 pub fn plan(family: Pedigree, take listed: Season) -> SeasonPlan {
+  proved require season.are_kept_with_listed_bucks(listed.does, listed.bucks)
   claim result.season == old listed and result.is_right_for(family)
+
+  // A doe who's already in a buck's pen is never sent to another, or left out.
+  claim every at in 0..result.season.does.size {
+    if result.season.does[at].kept_with is some(buck) {
+      result.choices[at] == buck and buck != result.flock.no_buck()
+    }
+  }
 
   bucks = listed.bucks.map(buck => buck.goat)
   does = listed.does.map(doe => doe.goat)

@@ -35,6 +35,12 @@ pub spec fn can_breed(goats: Herd, bucks: [Buck], does: [Doe]) -> Bool {
     and does.all_distinct(doe => doe.goat)
 }
 
+pub spec fn are_kept_with_listed_bucks(does: [Doe], bucks: [Buck]) -> Bool {
+  every doe in does {
+    if doe.kept_with is some(buck) { buck < bucks.size }
+  }
+}
+
 // The failure for a season that can't be used, with a line to print for each reason.
 pub data BadSeason { messages: List<Text> }
 
@@ -114,6 +120,7 @@ data Draft {
 
 spec fn Draft.is_sound(self, goats: Herd) -> Bool {
   can_breed(goats, @bucks, @does)
+    and are_kept_with_listed_bucks(@does, @bucks)
     and (every buck in @bucks { @listed.has(buck.goat) })
     and every doe in @does { @listed.has(doe.goat) }
 }
@@ -203,6 +210,7 @@ fn Draft.keep_all(edit self, goats: Herd, file: Str) -> List<Problem> {
 // Fails with the problems of all the lines, so that they can be mended together.
 pub fn Season.read(goats: Herd, file: Str, text: Str) -> Season {
   claim if succeeds { can_breed(goats, result.bucks, result.does) }
+  claim if succeeds { are_kept_with_listed_bucks(result.does, result.bucks) }
 
   var draft = Draft {}, found = List<Problem>(), first_words = Set<Text>()
   for at, line in text.lines() {
