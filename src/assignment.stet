@@ -47,8 +47,13 @@ fn takers(choices: [Size], option: Size) -> Nat {
   Nat.from_u64(u64(choices.count(choice => choice == option)))
 }
 
-fn Market.has_room(self, choices: [Size], option: Size) -> Bool {
-  takers(choices, option).compare(@capacities[option]) < 0
+fn Market.has_room(self, choices: [Size], held: [Size], option: Size) -> Bool {
+  takers(choices, option).add(Nat.from_u64(u64(held[option]))).compare(@capacities[option]) < 0
+}
+
+fn only_option(costs: [Integer?]) -> Size? {
+  if costs.count(offer => offer is not none) != 1 { return none }
+  costs.find_where(offer => offer is not none)
 }
 
 fn Market.cost(self, doe: Size, option: Size) -> read Integer {
@@ -80,14 +85,15 @@ fn nearest_open(chains: [Chain?], prices: [Integer], is_settled: [Bool]) -> (Siz
 }
 
 // This is Dijkstra's search, over the options. With the prices counted in, no move saves anything.
-fn Solution.add_doe(edit self, market: Market) {
+// `held` has the number of each option's places that are held for later does.
+fn Solution.add_doe(edit self, market: Market, held: [Size]) {
   newcomer = @choices.size
   var chains = List<Chain?>.filled(@prices.size, none)
   var is_settled = List.filled(@prices.size, false)
   market.try_moves(newcomer, Integer.from_int(0), is_settled, edit chains)
   loop {
     (option, cost) = nearest_open(chains, @prices, is_settled)
-    if market.has_room(@choices, option) {
+    if market.has_room(@choices, held, option) {
       for full, chain in chains {
         if is_settled[full] and chain is some(found) { @prices[full] = cost.sub(found.cost) }
       }
@@ -189,8 +195,16 @@ pub fn Market.cheapest(self) -> List<Size> {
     if @allows(other) { @total(result, @costs.size) <= @total(other, @costs.size) }
   }
 
+  // A doe with just one option has her place held, since it's slow to move others out of it later.
+  var held = List<Size>.filled(@capacities.size, 0)
+  for option in @costs.filter_map(row => only_option(row)) { held[option] += 1 }
+
   var found = Solution { choices: [], prices: List.filled(@capacities.size, Integer.from_int(0)) }
-  for _ in @costs { found.add_doe(self) }
+  for row in @costs {
+    if only_option(row) is some(option) { held[option] -= 1 }
+    found.add_doe(self, held)
+  }
+
   if not found.is_right_for(self) { panic("the prices show that the choices are the cheapest") }
 
   // Other choices cost at least as much with their prices, and their prices add up to no more.

@@ -44,3 +44,22 @@ test "larger markets, with many ties or few, pass the check" (seed: u64) {
   capacities = List.filled_by(options, _ => 1 + rng.below(8)) + [does]
   expect market_of(costs, capacities).cheapest().size == does
 }
+
+test "does with just one option get it, wherever they come in a larger market" (seed: u64) {
+  var rng = random.new(seed), costs = List<List<Int?>>(), only = Map<Int, Int>()
+  (does, options, spread) = (rng.below(60), 1 + rng.below(10), 1 << rng.below(12))
+  var capacities = List.filled_by(options, _ => rng.below(3)) + [does]
+  for doe in 0..does {
+    var row: List<Int?> = List.filled_by(options, _ => rng.below(spread)) + [spread]
+    if rng.below(2) == 0 {
+      only[doe] = rng.below(options)
+      capacities[only[doe]] += 1
+      row = List.filled_by(row.size, option => if option == only[doe] { row[option] } else { none })
+    }
+
+    costs.push(row)
+  }
+
+  choices = market_of(costs, capacities).cheapest()
+  expect only.all((doe, option) => choices[doe] == option)
+}
