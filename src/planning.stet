@@ -53,7 +53,7 @@ pub fn plan(family: Pedigree, take listed: Season) -> SeasonPlan {
   // A doe who's already in a buck's pen is never sent to another, or left out.
   claim every at in 0..result.season.does.size {
     if result.season.does[at].kept_with is some(buck) {
-      result.choices[at] == buck and buck != result.flock.no_buck()
+      result.choices[at] == buck and buck < result.season.bucks.size
     }
   }
 
