@@ -92,6 +92,28 @@ MN-103  Khukh    both parents  examples/bat.txt:10
 records means little. A doe is "over the limit" if she's over it with every buck, and "no room" means
 that the bucks she could have are full. It exits with 0 even if some does aren't placed.
 
+### Keeping a doe with a buck
+A doe's line may name her buck, who needs his own `buck` line, before or after hers:
+
+    doe MN-302 with MN-201
+
+The plan keeps her with him, even if another buck is less related to her, or moving her would make
+room for another doe. The other does are shared out around the kept ones, by the same rules. Several
+does may name one buck, and each counts in his number, in the does placed and in the average. With
+that line in the season above, the report starts:
+
+```
+Does placed: 2 of 4
+Average coefficient: 1/32 (about 3.13%)
+
+Doe             Buck               Coefficient   Her ancestors  His ancestors
+MN-302 Tsetseg  MN-201 Bor (kept)  1/16 (6.25%)  5 of 6 known   2 of 6 known
+MN-104 Shar     MN-301 Altai       0 (0%)        0 of 6 known   5 of 6 known
+```
+
+`with` doesn't override the limit or a buck's number. If the pair is over the limit, or earlier
+`with` lines have used up his number, her line is a bad one, and the season is refused.
+
 ## Typing a chart
 Files are UTF-8 text. This is examples/bat.txt:
 
@@ -176,11 +198,13 @@ label and fork. They stop at the result that's handed over to be worded. These a
 
 The search for a plan isn't proved, but its answer is checked on every call, and the program stops
 if the check fails. It's proved that a plan that passes gives each doe one buck or none, with no pair
-over the limit and no buck over his number. It's also proved that no other such plan places more
-does, or as many with a lower sum, or ties on both and is earlier in the season's order.
+over the limit and no buck over his number, and that each kept doe gets the buck that was read from
+her line. It's also proved that no other such plan with the same kept pairs places more does, or as
+many with a lower sum, or ties on both and is earlier in the season's order.
 
 These are only tested, with examples:
-- Reading a season's lines and numbers, and that a season is refused just when it's bad.
+- Reading a season's lines and numbers, finding the buck that a doe's line names, and that a season
+  is refused just when it's bad.
 - Reading the command line and the files, the exit codes, the warnings and the wording of problems.
 - That a chart that can't be read refuses the run and isn't skipped, that a chart starts from a
   tagged goat, and that a file has no two charts of one name.
@@ -198,8 +222,10 @@ These are only tested, with examples and against slow models on generated famili
   to the chart below, and mislead an arrow that has no tag.
 - That the textbook definition matches a count of all the ways that genes can be inherited.
 - That the search finds a plan that passes the check, and that it's the one that trying them all finds.
+- That a season is refused for its kept pairs just when no allowed plan could keep them.
 - The printed reports, word for word, with their names, places, percentages and order of ties. For a
-  plan, that includes the average, the counts, and each other doe's reason and least related buck.
+  plan, that includes the average, the counts, the `(kept)` marks, and each other doe's reason and
+  least related buck.
 
 It isn't proved that every run finishes, or that none stops at one of the program's own run-time
 checks, such as that a branch never leads to an unknown goat. No tested chart makes one fail. And a
@@ -215,3 +241,5 @@ take a second and 150 MB, and of 2,000 goats, 14 seconds and 2 GB.
 Planning 500 does and 20 bucks in a closed herd of 6,000 goats takes under a second and about
 100 MB. The worst such charts that were tried, with 3,000 tangled generations, took 5 seconds and
 2.4 GB. With 5,000 does, 100 bucks and four generations of 10,000 goats, it's 9 seconds and 1.2 GB.
+A season with kept does can take about twice as long, since their coefficients are also worked out
+when its lines are checked.
