@@ -167,8 +167,9 @@ a goat needn't have a fork, but a lost line can still go unnoticed there, and ma
 parent. So it's safest to put each corner in the column of a fork's last character.
 
 ## What's proved, and what's tested
-The proofs start once each file has been split into charts, and each line into its bars, corner,
-label and fork. They stop at the result that's handed over to be worded. These are proved:
+The proofs are about the charts and the season as the program has read them. Reading the lines is
+only tested, and so is printing the report. So a goat that's misread as a part of a name isn't
+covered, and `check` is the way to see what was read. These are proved:
 - **Branches.** Each goat with a corner goes to the kid that its bars lead to, down from a father
   and up from a mother. No goat or bar is left over, no kid gets a second father or mother, and a
   `?` gets neither. No corner is more than two columns to the right of the end of its kid's fork. A
@@ -190,21 +191,23 @@ label and fork. They stop at the result that's handed over to be worded. These a
   buck and from the doe, and they're in order of the sum of those two.
 - **The unknown parents** are exactly those of the pair and of their ancestors, and there's always at
   least one. Each goat that lacks a parent comes once, with its side, and the nearest come first.
-- **A season's goats.** An accepted season lists no goat twice, and `pair` would accept any of its
-  bucks with any of its does.
+- **A season's goats.** No goat is in a plan twice, and `pair` would accept any of its bucks with
+  any of its does.
 - **A plan's coefficients** equal the same textbook definition as those of `pair`.
-- **A plan's unknown parents** are exactly those of the listed goats and of their ancestors. Each goat
-  that lacks a parent comes once, and those nearest to a listed goat come first.
+- **A plan's table of unknown parents** has exactly the season's goats and ancestors that lack a
+  parent. Each comes once, and those nearest to a goat of the season come first.
 
 The search for a plan isn't proved, but its answer is checked on every call, and the program stops
-if the check fails. It's proved that a plan that passes gives each doe one buck or none, with no pair
-over the limit and no buck over his number, and that each kept doe gets the buck that was read from
-her line. It's also proved that no other such plan with the same kept pairs places more does, or as
-many with a lower sum, or ties on both and is earlier in the season's order.
+if the check fails. These are proved of a plan that passes:
+- Each doe gets one buck or none, no pair is over the limit, and no buck is over his number.
+- Each kept doe gets her buck.
+- No other plan that follows those rules places more does, or as many with a lower sum.
+- If plans tie on both, the first doe gets the earliest buck that she can, then the second, and so on.
 
 These are only tested, with examples:
-- Reading a season's lines and numbers, finding the buck that a doe's line names, and that a season
-  is refused just when it's bad.
+- That a season is read as it's typed: that its limit, its numbers and all its goats reach the plan,
+  in order, and that each `with` line marks its doe as kept with the buck that it names.
+- That a season is refused just when it's bad.
 - Reading the command line and the files, the exit codes, the warnings and the wording of problems.
 - That a chart that can't be read refuses the run and isn't skipped, that a chart starts from a
   tagged goat, and that a file has no two charts of one name.
@@ -224,8 +227,8 @@ These are only tested, with examples and against slow models on generated famili
 - That the search finds a plan that passes the check, and that it's the one that trying them all finds.
 - That a season is refused for its kept pairs just when no allowed plan could keep them.
 - The printed reports, word for word, with their names, places, percentages and order of ties. For a
-  plan, that includes the average, the counts, the `(kept)` marks, and each other doe's reason and
-  least related buck.
+  plan, that includes the average, the counts, the `(kept)` marks, which of a goat's parents is
+  unknown, and each unplaced doe's reason and least related buck.
 
 It isn't proved that every run finishes, or that none stops at one of the program's own run-time
 checks, such as that a branch never leads to an unknown goat. No tested chart makes one fail. And a
