@@ -67,3 +67,77 @@ five, A1's father is F1, who is a son of B1's father S1, so the right answer is 
 
 Also, `MN-202 Saran--> chart 2` is followed, but names her `Saran-`, and warns that she has two
 names. NOTES.md gives that dash both to the name and to the arrow.
+
+## 2027-01-07, a second review, of 680fa34
+The code is the same as in the review above, so its two bugs are still open.
+
+### What was tried
+- About 118,000 random sets of charts, in up to three files, with ASCII and box characters mixed,
+  uneven indents, and continuations with and without tags. A separate model agreed on `check`'s
+  table, on the lines of 12,000 sets with conflicts and 6,000 with loops, and on 78,000 pairs'
+  coefficients, shared ancestors and unknown parents, with their distances, sides and order.
+- 149,000 lost lines, in charts whose corners line up with their forks, leaving out rule 8's
+  exception. None gave a wrong parent. And 200,000 files with random slips gave no panic.
+- Tags that look alike, other ways to type a fork, remarks that resemble tags, and page breaks.
+- Files that are joined, quoted as in a mail, in UTF-16 or Windows-1251, or read from a pipe, wrong
+  command lines, and a closed or full output.
+- `pair` and `plan` in herds of 6,000 goats whose generations overlap, 500 does with 500 bucks, 100
+  with 2,000, too few bucks, 6,000 files, and a line of 2 MB. Each took about a second or less.
+
+### Bugs, worst first
+Both are small.
+
+**1. Some tags that NOTES.md says look alike get no warning, so half siblings get 0 without a word.**
+Here the second father's tag is typed in Cyrillic, with the Kazakh letter І (U+0406):
+
+```
+/-- BI-7 Bor
+A1
+
+/-- ВІ-7 Bor
+B1
+```
+
+`pair A1 B1 FILE` should keep them as two goats and warn of it, since they differ only in "Cyrillic
+letters for Latin ones of the same shape". It does warn of `BO-7` and the Cyrillic `ВО-7`.
+
+It exits with 0, and prints `0 (0%)` with no warning, where the herder meant 1/8. `check` doesn't warn
+either, nor does `plan`, which pairs them under `limit 0%`. The Cyrillic һ, Ѕ and Ј are missed too.
+So is `al-1O1` beside `AL-101`, though `al-101` and `AL-1O1` each get a warning, and so does `mn-1O1`
+beside `MN-101`.
+
+**2. A control character on a line that's otherwise blank isn't refused.**
+NOTES.md says that any other line break than LF or CR LF is refused, so `check` should exit with 1
+for the file from `printf 'A1\n\f\nB1\n'`. It takes the form feed for a blank line, and exits with 0.
+A vertical tab, a lone CR, U+0085 and U+2028 do the same, as does a form feed in a season. No wrong
+number came of it, so the owner may prefer it to the rule as it's written.
+
+### Gaps, for the owner to decide
+The rules allow each of these. All but the last mislead with exit 0 and no warning.
+
+- **A fork may be read as a part of the name, and then it doesn't guard against a lost line.** Here
+  each corner is under its fork's end, as README.md advises, and A1 and B1 get 1/16. Without F1's
+  line they get 1/8. The same goes for the forks in `Altai-+`, `Altai —+` and `Altai <`. With a plain
+  `Altai -+` the loss is refused, and `--+ (sold)` is always refused. This is close to the first
+  review's bug 1, so try it when that's mended.
+
+  ```
+                    /-- S1
+            /-- F1 -+
+  A1 Altai -+ (sold)
+
+      /-- S1
+  B1 -+
+  ```
+- **A description with a digit is a tag.** If A1 and B1 each have `/-- 3-year-old buck`, with no `?`,
+  they become half siblings, at 1/8. So they do if a herd book writes `9999` for an unknown father.
+- **A tag that isn't the first word is ignored.** If A1's father is `S1`, and B1's is `? S1 Bor`, for
+  a doubtful one, or `1. S1 Bor`, on a form with numbered places, they get 0. With `S1 ?` it's 1/8.
+- **A page number inside a chart can take a goat's parent.** The lines `/-- S1`, `2`, a blank one and
+  `A1` make S1 the father of a goat 2, and leave A1 with no father.
+- **A tag that's written `#17` is a comment.** If `Chart 2` has only `#17 Khar`, its heading passes to
+  an unnamed chart below, and `/-- -> chart 2` makes that chart's goat the father. This is rule 8's
+  exception, but no line has to be lost for it.
+- **A buck named `Bor (kept)`** makes his does' rows in a plan look as if they had `with` lines.
+- **A large plan needs much memory, even if no goats are related.** 2,500 does and 100 bucks took
+  3.5 seconds and 330 MB, and 5,000 and 200 took 30 seconds and 2.6 GB.
