@@ -266,6 +266,18 @@ test "a lost line doesn't make a grandparent a parent" with scenarios {
   expect_refused(text, ["{problem}; a goat's line may be missing"])
 }
 
+test "a fork isn't read as a part of a name" with scenarios {
+  problem = "the name or remark has a + that touches a dash; a fork like \" --+\" ends its line, "
+    + "with a space before it, and each goat needs its own line"
+  (text, line) = each(
+    ("A1 Altai -+- S1 Bor\n          \\- M1 Saran\n\n  /-- S1 Bor\nB1 Tsetseg\n", 1),
+    ("                  /-- S1\nA1 Altai —+\n\n    /-- S1\nB1 -+\n", 2),
+    ("                  /-- S1\nA1 Altai-+\n\n    /-- S1\nB1 -+\n", 2),
+    ("                  /-- S1\nA1 Altai -+ (sold)\n\n    /-- S1\nB1 -+\n", 2),
+  )
+  expect_refused(text, ["f:{line}: {problem}"])
+}
+
 test "a branch may be near a fork, to its left, or anywhere if there is none" with scenarios {
   near = """
            /-- A2
