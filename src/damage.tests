@@ -16,6 +16,8 @@ table Mark   | char: Char {
   slash      | '/'
   backslash  | '\\'
   dash       | '-'
+  long_dash  | '—'
+  plus       | '+'
   box_bar    | '│'
   top_corner | '┌'
   low_corner | '└'
@@ -230,6 +232,38 @@ test "a lost line never gives a wrong parent, however short it is and wherever i
   files: List<ChartFile> = [ChartFile { name: "f", text: "{lines.join("\n")}\nChart 9\n1" }]
   meant = parentage(files)
   for at in 0..lines.size { expect_no_wrong_parent(files, at, meant) }
+}
+
+// Every run of up to three pluses and dashes in which there are both.
+fn typed_forks() -> List<Text> {
+  marks = ["+", "-", "–", "—"]
+  pairs = marks.flat_map(a => marks.map(b => "{a}{b}"))
+  (pairs + pairs.flat_map(pair => marks.map(c => "{pair}{c}"))).filter(
+    fork => 0 < fork.count("+") < fork.char_count()
+  )
+}
+
+test "however a fork is typed, it's refused or shows that a line was lost" {
+  (corner, kid) = each(("", ""), ("/-- ", "\nA0"))
+  name = each("", " Altai", " Их Бор,")
+  (gap, after) = (each("", " "), each("", " (sold)", "x", ":", "-> 2", "--> 2", " → 2"))
+  for fork in typed_forks() {
+    text = "{" ".repeat(40)}/-- S1\n{corner}A1{name}{gap}{fork}{after}{kid}\nChart 2\nA1"
+
+    // This is a name that ends in +, and then a long arrow.
+    if gap == "" and after == "-> 2" and (fork == "+-" or fork == "++-") { continue }
+    found = parentage([ChartFile { name: "f", text }]) catch _ { continue }
+    expect (text, found) == (text, [])
+  }
+}
+
+test "however a fork is typed, a parent after it is never taken for a name or a remark" {
+  goat = each("A1", "A1 Altai", "?", "? bought")
+  (before, after) = (each("", " "), each("", " "))
+  for fork in typed_forks() {
+    text = "/-- {goat}{before}{fork}{after}S1 Bor\nA0"
+    expect parentage([ChartFile { name: "f", text }]) fails _
+  }
 }
 
 type ZeroMarks = List<u8> where it.size <= 4

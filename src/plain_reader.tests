@@ -43,6 +43,13 @@ fn Typed.label(self) -> (Text?, Text?) {
     fail Unreadable { why: "line {@number} has a continuation in words" }
   }
 
+  var words = name.words().list()
+  while words.last() is some(last) and last.trim_chars(fork_marks) == "" { _ = words.pop() }
+  dashed = words.join(" ").replace("–", "-").replace("—", "-")
+  if dashed.contains("-+") or dashed.contains("+-") {
+    fail Unreadable { why: "line {@number} has a fork in a name" }
+  }
+
   target = (arrow else "").words().first_where(word => word.lower_ascii() != "chart")
   (tag.map(word => "{word}"), target.map(word => "{word.trim_chars(name_padding)}"))
 }
