@@ -23,6 +23,7 @@
 - Problems come in rounds: drawings, then continuations, then conflicts, then loops. A run reports only the first broken branch of each chart, and only one loop.
 - A bar that belongs to no branch is refused, since a parent's line may have been lost. So is a file with no charts.
 - A fork is made of `- + | ─ ┤ ┐ ┘`, after a goat. A `+` or `-` that touches a name is a part of the name, and dashes that touch an arrow are a part of the arrow. A fork may be before or after a continuation, and if there are both, the second counts.
+- A name or a remark is refused if a `+` in it touches `-`, `–` or `—`. An arrow's dashes don't count, so `Grade A+--> chart 2` is followed.
 - A branch's corner needs at least one dash after it.
 - A corner with a dash after it, such as `/-`, is refused in a heading, a tag, a name or a remark, since it's probably a goat whose line break was lost. A comment may have one, so that a doubtful parent can be commented out.
 - Lines end with LF or CR LF. Any other line break or control character in a line is refused, even in a comment, apart from a tab that's neither in a drawing's indent nor before the end of a goat's fork.

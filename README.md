@@ -166,6 +166,10 @@ column, and a tab before a fork is refused. A branch may also be under the fork 
 a goat needn't have a fork, but a lost line can still go unnoticed there, and make a grandparent a
 parent. So it's safest to put each corner in the column of a fork's last character.
 
+A fork like ` --+` has a space before it, and ends its line, apart from a continuation. So a name or
+a remark in which `+` touches `-`, `–` or `—` is refused, as in `Altai-+` or `Altai -+- S1 Bor`.
+`Grade A+` and `Khar-Alag` are fine.
+
 ## What's proved, and what's tested
 The proofs are about the charts and the season as the program has read them. Reading the lines is
 only tested, and so is printing the report. So a goat that's misread as a part of a name isn't

@@ -252,7 +252,7 @@ test "however a fork is typed, it's refused or shows that a line was lost" {
 
     // This is a name that ends in +, and then a long arrow.
     if gap == "" and after == "-> 2" and (fork == "+-" or fork == "++-") { continue }
-    found = parentage([ChartFile { name: "f", text }]) catch _ { continue }
+    found = parentage([ChartFile { name: "f", text }]) catch _ { [] }
     expect (text, found) == (text, [])
   }
 }

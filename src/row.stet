@@ -34,6 +34,7 @@ pub type Mistake =
   | zero_tag(Text)
   | drawing_in_tag(Text)
   | drawing_in_name
+  | fork_in_name
   | chart_in_name
   | no_chart_name
   | unknown_goat_continues
@@ -53,6 +54,8 @@ pub fn Mistake.message(self) -> Text {
       + "and each goat on its own line"
     :drawing_in_name => "the name has part of a drawing in it; put each goat on its own line, and "
       + "write a continuation as -> chart NAME"
+    :fork_in_name => "the name or remark has a + that touches a dash; a fork like \" --+\" ends "
+      + "its line, with a space before it, and each goat needs its own line"
     :chart_in_name => "the name or remark has the word \"chart\" in it; write a continuation as "
       + "-> chart NAME, or move the remark to a comment"
     :no_chart_name => "the arrow doesn't say which chart continues this goat"
@@ -98,6 +101,11 @@ pub fn has_branch(text: Str) -> Bool {
   }
 
   false
+}
+
+// Whether a + touches a dash, even a long one, as an editor may make of `--`.
+fn has_fork(word: Str) -> Bool {
+  ["-+", "+-", "–+", "+–", "—+", "+—"].any(fork => word.contains(fork))
 }
 
 // In a name, that word is probably a continuation with no arrow. An accent that's typed after its
@@ -177,6 +185,11 @@ fn parse_label(text: Str) -> Label {
     if continuation is none { fail Mistake.no_goat }
     return Label { continuation }
   }
+
+  // A fork in a name may have a parent after it, and couldn't show that a line was lost. The dashes
+  // of a long arrow, as in `A+--> 2`, don't make one.
+  before_arrow = if continuation is none { goat } else { goat.trim_end_chars("-") }
+  if label_words(before_arrow)[1..].any(has_fork) { fail Mistake.fork_in_name }
 
   // A second goat on the line would otherwise be read as a part of the name, and be lost.
   name = words[1..].join(" ")

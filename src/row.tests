@@ -91,6 +91,22 @@ expect parse("/-- A1 Bor > 2") fails :drawing_in_name
 expect parse("/-- A1 ->") fails :no_chart_name
 expect parse("/-- ? -> 2") fails :unknown_goat_continues
 
+test "a + may be in a name or a remark, unless it touches a dash" {
+  (goat, end) = each(("A1", ""), ("/-- ?", ""), ("└─ A1 Bor", " --+"), ("/-- A1", " --> 2"))
+  (dash, rest) = (each("-", "–", "—"), each("", "x", " x"))
+  for name in ["A{dash}+{rest}", "A+{dash}{rest}", "{dash}{dash}+ x"] {
+    expect parse("{goat} {name}{end}") fails :fork_in_name
+  }
+
+  for name in ["A+{rest}", "A{dash}{rest}", "A{dash} +x", "A+ {dash}x", "A+B{dash}{rest}"] {
+    expect label_of("{goat} {name}{end}").name.ends_with(name)
+  }
+}
+
+test "an arrow may touch a name's +" {
+  expect label_of("/-- A1 Grade A+{each("->", "-->", "→")} 2").continuation == "2"
+}
+
 test "a second branch on a line isn't read as a part of a tag, a name or a remark" {
   line = each("  /-- A4/-- A2", "A1/-- A2", "/- A4 Bor /- A2", "\\-- ? /- A3", "┌─ A4┌─ A2")
   expect parse(line) fails :drawing_in_name
