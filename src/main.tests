@@ -180,6 +180,41 @@ test "both reports warn of a tag that may be mistyped" with scenarios {
   })
 }
 
+test "a tag that's only in a name gets a warning, and isn't read as that goat" with scenarios {
+  stdout = """
+    Buck: A1
+    Doe:  B1
+    Inbreeding coefficient of their kids: 0 (0%)
+
+    Check these tags:
+    doubt.txt:1: S1 is only in a name or remark here, so it isn't read as that goat
+
+    The charts record no shared ancestors.
+
+    These goats' unknown parents were treated as unrelated, so the true coefficient may be higher:
+    Tag  Name   Unknown       Side    Drawn at
+    A1          mother        buck's  doubt.txt:2
+    B1          mother        doe's   doubt.txt:5
+    S2   or S1  both parents  buck's  doubt.txt:1
+    S1   Bor    both parents  doe's   doubt.txt:4
+
+    """
+  with_examples(() => {
+    write_file("doubt.txt", "  /-- S2 or S1\nA1\n\n  /-- S1 Bor\nB1\n")
+    expect run_command("pair A1 B1 doubt.txt") == CommandResult { stdout }
+  })
+}
+
+test "every command warns of a tag that isn't first on its line" with scenarios {
+  warning = "f:1: S1 is only in a name or remark here, so it isn't read as that goat"
+  with_examples(() => {
+    write_file("f", "/-- {each("S2 or S1", "? S1 Bor", "1. S1 Bor")}\nA1\n\n/-- S1\nB1\n")
+    write_file("season", "limit 0%\nbuck A1 1\ndoe B1\n")
+    run = run_command("{each("check", "pair A1 B1", "plan season")} f")
+    expect run.exit_code == 0 and run.stdout.contains("\n\nCheck these tags:\n{warning}\n")
+  })
+}
+
 test "a pair that can't breed is refused with 2" with scenarios {
   order = "give the buck first, and then the doe"
   (pair, message) = each(
@@ -538,6 +573,36 @@ test "plan succeeds with no doe placed, and warns about tags" with scenarios {
 
     """
   expect_plan(listed, [("herd.txt", charts)], CommandResult { stdout })
+}
+
+test "plan warns of the tags in a remark, after its other warnings" with scenarios {
+  charts = [
+    ("bat.txt", "  /-- ? (S2?) or S1, likely S2, not S9\nA1\n"),
+    ("oyun.txt", "  /-- S1 Bor\nB1\n\nS2\n\nS1 Khar\n"),
+  ]
+  stdout = """
+    Does placed: 1 of 1
+    Average coefficient: 0 (0%)
+
+    Check these tags:
+    oyun.txt:6: S1 is Khar here and Bor at oyun.txt:1, but they count as one goat
+    bat.txt:1: S2 is only in a name or remark here, so it isn't read as that goat
+    bat.txt:1: S1 is only in a name or remark here, so it isn't read as that goat
+
+    Doe  Buck  Coefficient  Her ancestors  His ancestors
+    B1   A1    0 (0%)       1 of 6 known   0 of 6 known
+
+    Buck  Does
+    A1    1 of 1
+
+    These goats' unknown parents were treated as unrelated, so the true coefficient may be higher:
+    Tag  Name  Unknown       Drawn at
+    A1         both parents  bat.txt:2
+    B1         mother        oyun.txt:2
+    S1   Bor   both parents  oyun.txt:1
+
+    """
+  expect_plan("limit 0%\nbuck A1 1\ndoe B1\n", charts, CommandResult { stdout })
 }
 
 test "a bad season is refused with 2, and each bad line is given" with scenarios {
