@@ -1,3 +1,6 @@
+import random
+import ./drawing { Style, draw }
+import ./families { Plan, family_from }
 import ./records { ChartFile }
 
 fn warnings_for(first: Str, second: Str) -> List<Text> {
@@ -58,4 +61,72 @@ test "tags that are plainly different" {
 test "each other name for a tag is reported once" {
   expect warnings_for("A1\n\nA1 Хар", "A1 ХАР\n\nA1 Бор\n\nA1 Бор")
     == ["b:3: A1 is Бор here and Хар at a:3, but they count as one goat"]
+}
+
+fn only_in_name(place: Str, tag: Str) -> Text {
+  "{place}: {tag} is only in a name or remark here, so it isn't read as that goat"
+}
+
+// Returns the tag or the ? on a generated line, and where it ends.
+fn goat_on(line: Str) -> (Str, Int)? {
+  if line.has('#') { return none }
+  start = try line.find_in(ascii_set("G?"))
+  end = line.skip(start + 1, ascii_set("0123456789"))
+  (line[start..end], end)
+}
+
+// What may be typed around a tag, and whether it's then still a word.
+const surroundings: List<(Text, Text, Bool)> = [
+  (" ", "", true),
+  ("\u{a0}", ",", true),
+  (" (", "?)", true),
+  (" «", "».", true),
+  (" #", "_", true),
+  (" x", "", false),
+  (" ", "ын", false),
+  (" ", "0", false),
+  (" 1.", "", false),
+  (" ", "/G0", false),
+]
+
+test "other goats' tags in names and remarks get just their warnings, and change no parent" (
+  plan: Plan,
+  style: Style,
+) {
+  family = family_from(plan)
+  plain = draw(family, style).files
+  var rng = random.new(style.seed), files = List<ChartFile>(), expected = List<Text>()
+  for file in plain {
+    var lines = file.text.lines().map(line => "{line}")
+    for at, line in file.text.lines() {
+      (own, end) = goat_on(line) else continue
+      var words = ""
+      for _ in 0..rng.below(4) {
+        goat = rng.below(family.size + 1)
+        (before, after, is_word) = surroundings[rng.below(surroundings.size)]
+        words.add("{before}G{goat}{after}")
+        if is_word and goat < family.size and "G{goat}" != own {
+          expected.push_unique(only_in_name("{file.name}:{at + 1}", "G{goat}"))
+        }
+      }
+
+      lines[at].insert(end, words)
+    }
+
+    files.push(ChartFile { name: file.name, text: lines.join("\n") })
+  }
+
+  goats = Herd.read(files)
+  expect find(goats).map(problem => "{problem}") == expected
+  expect goats.pedigree.goats == Herd.read(plain).pedigree.goats
+}
+
+test "a tag that ends in a mark is found too" {
+  tag = "S1{each(".", "/", "_")}"
+  expect warnings_for("A1 or {tag}", tag) == [only_in_name("a:1", tag)]
+}
+
+test "comments, chart names and other spellings of a tag get no warning" {
+  text = each("# S1\nA1", "/-- A2 -> S1\nA1\nChart S1\nA2", "A1 s1 S-1")
+  expect warnings_for(text, "S1").is_empty()
 }
