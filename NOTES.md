@@ -16,6 +16,7 @@
 10. No other allowed plan that keeps the same pairs places more does, or as many with a lower sum of coefficients.
 11. Each pair's coefficient in a plan is the one that `pair` gives, and the report names every unknown parent behind it.
 12. A doe whose line names a buck is never given a different one, or left out of a plan.
+13. Another goat's tag, as a word of a name or remark, always gets a warning, which changes no parent or coefficient.
 
 ## Other rules
 - A problem anywhere in the given files refuses them all, even if it's outside the pair's ancestry.
@@ -39,6 +40,8 @@
 - A goat is shown with the first name that it's drawn with.
 - The percentage is rounded half up to two places, and says "about" if it was rounded. Only an exact 0 is shown as 0%.
 - Two tags look alike if they have the same runs of letters and of digits, whatever punctuation is between those, apart from case, leading zeros, the script of their digits, and Cyrillic letters for Latin ones of the same shape. They also do if one has O, I, l or З where the other has 0, 1 or 3, and their punctuation and leading zeros are the same. Other slips, such as swapped digits, 112 for 1-12 or Н for N, get no warning.
+- For rule 13, words are split at white space, and one counts if it's exactly the tag of another goat in any given file, either whole or less anything but letters and digits at its ends. A tag gets one such warning on a line. Comments and chart names get none.
+- Warnings of tags that look alike come first, then those of two names, and then rule 13's, in the order of files, lines and words.
 - Warnings are a part of the report on standard output, and don't change the exit code.
 - Of the plans that rule 10 leaves, the one chosen gives the first doe the earliest buck, then the second doe, and so on. Any buck comes before none.
 - A season's numbers are in the digits 0 to 9, with no sign or commas, and may be of any length. A percentage's point needs a digit on each side. A bare number, even 0, isn't a limit.

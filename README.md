@@ -135,7 +135,9 @@ MN-202 Saran
 - **Goats.** Each goat has its own line, with its tag and then its name, if it has one. A tag has a
   digit and no spaces, and may have letters of any alphabet and `- / . _`. It can't have `/-` or
   `--`, or end in `-`, since those are parts of a drawing. Tags have to match exactly to merge. You
-  get a warning if two look alike, or if one is drawn with two names.
+  get a warning if two look alike, or if one is drawn with two names. Only a line's first word is
+  read as a tag, so you also get one if a name or a remark has another goat's, as in `S2 or S1` or
+  `? S1 Bor`.
 - **Branches.** A father's starts with `/--` above his kid, and a mother's with `\--` below. Where
   other lines come between, put a `|` on each, in the column of the `/` or `\`. Indent with spaces.
 - **Unknown parents.** Write `?`, with a remark if you like, or leave the branch out. Another chart

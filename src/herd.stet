@@ -59,6 +59,8 @@ pub fn Herd.read(files: [ChartFile]) -> Herd {
 
 pub fn Herd.tag(self, id: Id) -> Str { @pedigree.goats[id].tag }
 
+pub fn Herd.has_tag(self, tag: Str) -> Bool { @mentions_by_tag.has(tag) }
+
 // Returns the places where a goat is drawn, of which there's at least one.
 pub fn Herd.mentions(self, id: Id) -> [Mention] { @mentions_by_tag[@tag(id)] }
 

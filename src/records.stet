@@ -12,10 +12,14 @@ pub data Mention { tag: Text, name: Text, place: Place }
 // Says that `parent`, which is drawn at `place`, is the father or the mother of `child`.
 pub data Link { child: Text, role: Role, parent: Text, place: Place }
 
+// The words that follow a goat's tag, or the ? of an unknown one, which has no `tag`.
+pub data Caption { tag: Text?, text: Text, place: Place }
+
 pub type Records {
   pub readonly chart_count: Size,
   pub readonly mentions: List<Mention>,
   pub readonly links: List<Link>,
+  pub readonly captions: List<Caption>,
 }
   claim has_both_ends(@mentions, @links)
 
@@ -210,13 +214,20 @@ fn Records.add(edit self, drawn: Chart, headings: Headings) -> List<Problem> {
   []
 }
 
+fn caption_on(line: Line) -> Caption? {
+  label = (try line.row.node).label
+  if label.name.is_empty() { return none }
+  Caption { tag: label.tag, text: label.name, place: line.place }
+}
+
 pub fn Records.new(charts: [Chart]) -> Records {
   claim if succeeds {
     result.chart_count == charts.size and result.say_just(charts)
   }
 
   headings = Headings(charts)
-  var records = Records { chart_count: charts.size, mentions: [], links: [] }
+  captions = charts.flat_map(drawn => drawn.lines.filter_map(caption_on))
+  var records = Records { chart_count: charts.size, mentions: [], links: [], captions }
   var found = List<Problem>()
   for at, drawn in charts {
     invariant records.chart_count == charts.size and records.come_from(charts)

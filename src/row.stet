@@ -79,7 +79,7 @@ fn is_all_zeros(tag: Str) -> Bool {
   tag.chars.all(c => not is_letter_or_digit(c) or unicode.digit_value(c) == 0)
 }
 
-fn is_letter_or_digit(c: Char) -> Bool { unicode.is_letter(c) or unicode.is_digit(c) }
+pub fn is_letter_or_digit(c: Char) -> Bool { unicode.is_letter(c) or unicode.is_digit(c) }
 
 fn is_one_of(c: Char, choices: Str) -> Bool { choices.char_list().has(c) }
 

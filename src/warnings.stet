@@ -1,9 +1,10 @@
-// Finds what may be mistyped tags. They never change what's merged, but a slip in a tag can hide a
-// shared ancestor or invent one, and nothing else would show it.
+// Finds what may be mistyped or misplaced tags. They never change what's merged, but such a slip
+// can hide a shared ancestor or invent one, and nothing else would show it.
 import unicode
 import ./herd { Herd }
 import ./merge { Id }
 import ./problems { Problem }
+import ./row
 
 // Cyrillic capitals, and the Latin ones that look the same.
 const cyrillic = "АВЕКМНОРСТУХҮ"
@@ -101,4 +102,23 @@ fn different_names(goats: Herd) -> List<Problem> {
   found
 }
 
-pub fn find(goats: Herd) -> List<Problem> { similar_tags(goats) + different_names(goats) }
+fn tags_in_captions(goats: Herd) -> List<Problem> {
+  var found = List<Problem>()
+  for caption in goats.records.captions {
+    var seen = Set<Text>()
+    for word in unicode.words(caption.text) {
+      // The whole word counts too, since a tag may end in a mark, as `17.` does.
+      for tag in [word, unicode.trim_where(word, c => not row.is_letter_or_digit(c))] {
+        if caption.tag == tag or not goats.has_tag(tag) or not seen.add(tag) { continue }
+        message = "{tag} is only in a name or remark here, so it isn't read as that goat"
+        found.push(Problem { place: caption.place, message })
+      }
+    }
+  }
+
+  found
+}
+
+pub fn find(goats: Herd) -> List<Problem> {
+  similar_tags(goats) + different_names(goats) + tags_in_captions(goats)
+}

@@ -117,7 +117,8 @@ test "other goats' tags in names and remarks get just their warnings, and change
   }
 
   goats = Herd.read(files)
-  expect find(goats).map(problem => "{problem}") == expected
+  renamed = different_names(goats).map(problem => "{problem}")
+  expect find(goats).map(problem => "{problem}") == renamed + expected
   expect goats.pedigree.goats == Herd.read(plain).pedigree.goats
 }
 
