@@ -367,6 +367,42 @@ test "a continuation in words isn't dropped" with scenarios {
   expect_refused(text, ["f:2: {problem}"])
 }
 
+test "a date under a heading doesn't become a father" with scenarios {
+  expect_refused("  /-- -> chart 2\nA1\n\nChart 2\n2024-05-03\n\n  /-- S1\nF1\n\n  /-- S1\nB1\n", [
+    "f:1: chart 2 has only 2024-05-03 and no branch, so write this goat's tag before the arrow",
+  ])
+}
+
+test "an arrow may lead to a chart with just a ? branch, or by a tag to one with none"
+    with scenarios {
+  good = """
+    # F1 -+- M1
+                  /-- -> chart F1
+    A1 Khar-Alag -+
+                  \\-- M1 Grade A+-> chart 3
+
+    Chart F1
+      /-- ? not m1 or M1x
+    F1 - Bor (F1)
+
+    Chart 3
+    M1
+    """
+  stdout = """
+    Read 3 charts with no conflicts: 3 goats, 2 drawn in several places.
+
+    Tag  Name        Father  Mother  Drawn at
+    F1   - Bor (F1)  ?       ?       good.txt:2, good.txt:8
+    A1   Khar-Alag   F1      M1      good.txt:3
+    M1   Grade A+    ?       ?       good.txt:4, good.txt:11
+
+    """
+  with_examples(() => {
+    write_file("good.txt", good)
+    expect run_command("check good.txt") == CommandResult { stdout }
+  })
+}
+
 test "other tags may have zeros, and other words may be or contain chart" with scenarios {
   good = """
     # see chart 2 for his father
