@@ -34,12 +34,16 @@ pub spec fn has_both_ends(mentions: [Mention], links: [Link]) -> Bool {
 }
 
 // Whether a label in this file stands for the goat with this tag. A continuation has to lead to a
-// chart that starts from that goat, and to one in another file only by a tag that's written out.
+// chart that starts from that goat. Only a tag that's written out can lead to one in another file,
+// or to one with no branch.
 pub spec fn stands_for(charts: [Chart], label: Label, file: Str, tag: Str) -> Bool {
   name = label.continuation else return label.tag == tag
   if any own in charts { own.name == name and own.place.file == file } {
     (label.tag is none or label.tag == tag) and any own in charts {
-      own.name == name and own.place.file == file and own.starts_from(tag)
+      own.name == name
+        and own.place.file == file
+        and own.starts_from(tag)
+        and (label.tag is not none or not own.tree.branches.is_empty())
     }
   } else {
     label.tag == tag and any other in charts { other.name == name and other.starts_from(tag) }
