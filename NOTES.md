@@ -11,12 +11,13 @@
 5. The coefficient is the exact fraction that the recorded ancestry gives.
 6. A pair's shared ancestors are all listed, and nobody else is.
 7. A result names every unknown parent that it treated as unrelated.
-8. If each goat with a parent has a fork and its branches line up with the fork's last character, losing any one line never gives a goat a wrong parent. The one exception is that a chart that loses its only goat can pass its heading to the chart below, and mislead an arrow that has no tag.
+8. If each goat with a parent has a fork and its branches line up with the fork's last character, losing any one line of accepted charts never gives a goat a wrong parent.
 9. No plan has a pair over the limit, a buck over his number, a doe twice, or a pair that `pair` refuses.
 10. No other allowed plan that keeps the same pairs places more does, or as many with a lower sum of coefficients.
 11. Each pair's coefficient in a plan is the one that `pair` gives, and the report names every unknown parent behind it.
 12. A doe whose line names a buck is never given a different one, or left out of a plan.
 13. Another goat's tag, as a word of a name or remark, always gets a warning, which changes no parent or coefficient.
+14. An arrow with no tag never takes its goat from a chart with no branch. A `?` branch counts as one.
 
 ## Other rules
 - A problem anywhere in the given files refuses them all, even if it's outside the pair's ancestry.
@@ -32,7 +33,7 @@
 - A tag is unique across herds. If two herders both have a goat 17, they need prefixes.
 - In a tag that's all zeros, any script's zero counts, such as the Mongolian ᠐.
 - The goat that a chart starts from needs a tag, and can't have a continuation.
-- An arrow needs no tag to lead to a heading in its own file, even if the heading has a blank line below it.
+- An arrow needs no tag to lead to a chart with a branch in its own file, even if the heading has a blank line below it. So a heading whose only goat is missing passes to the chart below, and can mislead an arrow that has no tag.
 - Chart names are matched exactly, apart from their spacing, a final colon or fork, and `→` for `->`. They can't repeat within a file. A continuation looks in its own file first, and only then for another file's chart with that name and tag.
 - A pair is refused if it's one goat twice, if the buck is recorded as a mother, or if the doe is recorded as a father.
 - If one of the pair descends from the other, that other is listed as a shared ancestor. So are all the ancestors of a shared ancestor, even if they add nothing to the coefficient.

@@ -147,10 +147,10 @@ MN-202 Saran
 - **Charts.** A blank line or a heading `Chart NAME` starts a new chart. Lines that start with `#`
   are comments.
 - **Continuations.** `-> chart NAME` says that this goat is the one that chart starts from. If that
-  chart is in the same file, you can leave out the tag. A name or a remark with the word "chart" in
-  it, such as `see chart 2` or `(Chart2)`, is refused, so use an arrow, or move the remark to a
-  comment. `Charter` is fine. Other wordings, such as `see page 2`, are still read as names, so
-  they aren't followed.
+  chart is in the same file and has a branch, even a `?`, you can leave out the tag. A name or a
+  remark with the word "chart" in it, such as `see chart 2` or `(Chart2)`, is refused, so use an
+  arrow, or move the remark to a comment. `Charter` is fine. Other wordings, such as `see page 2`,
+  are still read as names, so they aren't followed.
 
 Box-drawing characters work too, and a fork may be at a goat's right, as in examples/oyun.txt:
 
@@ -182,6 +182,7 @@ covered, and `check` is the way to see what was read. These are proved:
   drawing's branches are only refused if they can't be read in that way.
 - **Continuations.** One is only accepted if it leads to a chart of that name that starts from that
   goat. That chart is in the same file if there's one there, and otherwise the tag is written out.
+  An arrow with no tag never takes its goat from a chart with no branch.
 - **Merging.** There's exactly one goat for each tag that's drawn. Every drawn parent is kept, apart
   from a `?`, and none is added.
 - **Conflicts.** Accepted charts never give a goat two fathers or two mothers, or make it both a
@@ -226,9 +227,8 @@ These are only tested, with examples and against slow models on generated famili
   several files, in both styles of drawing.
 - That a chart with a typing slip is either refused or read just as it's typed, and that one wrong
   space, bar, corner or dash in a branch never drops a goat or gives it to another kid.
-- That losing any one line never gives a goat a wrong parent, if each corner is in the column of a
-  fork's last character. There's one exception: if a chart loses its only goat, its heading can pass
-  to the chart below, and mislead an arrow that has no tag.
+- That losing any one line of accepted charts never gives a goat a wrong parent, if each corner is
+  in the column of a fork's last character.
 - That the textbook definition matches a count of all the ways that genes can be inherited.
 - That the search finds a plan that passes the check, and that it's the one that trying them all finds.
 - That a season is refused for its kept pairs just when no allowed plan could keep them.

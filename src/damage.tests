@@ -193,29 +193,18 @@ fn expect_no_wrong_parent(files: [ChartFile], lost_line: Int, meant: [Text]) {
   expect (text, found.filter(link => not meant.has(link))) == (text, [])
 }
 
-// Whether there's a heading above this line and a blank line below it, comments aside.
-fn is_alone_under_heading(lines: [Str], at: Int) -> Bool {
-  above = lines[..at].last_where(line => not line.trim().starts_with("#")) else return false
-  above.starts_with("Chart") and lines.get(at + 1) == ""
-}
-
 test "where branches line up with forks, a lost line never gives a goat a wrong parent" (
   plan: Plan,
   style: Style,
 ) {
   files = draw(family_from(plan), Style { ..style, forks_every_goat: true }).files
   meant = parentage(files)
-  lines = files[0].text.lines()
-  for at in 0..lines.size {
-    // The next test has this case, which can't be told from a good chart.
-    if style.has_bare_arrows and is_alone_under_heading(lines, at) { continue }
-    expect_no_wrong_parent(files, at, meant)
-  }
+  for at in 0..files[0].text.lines().size { expect_no_wrong_parent(files, at, meant) }
 }
 
-// NOTES.md has this as an open question.
+// This can't be told from a good chart.
 test "if a heading loses its only goat, only an arrow with a tag notices" {
-  rest = "A1 +\n\nChart 2\n\nB1"
+  rest = "A1 +\n\nChart 2\n\nB1\n\\- ?"
   expect parentage([ChartFile { name: "f", text: "   /-- -> 2\n{rest}" }]) == ["B1 father of A1"]
   expect parentage([ChartFile { name: "f", text: "   /-- A2 -> 2\n{rest}" }]) fails _
 }

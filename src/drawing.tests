@@ -47,7 +47,8 @@ fn Pen.continued(edit self, goat: Int) -> Text {
   name = @chart_name(goat)
   arrow = "{@pick(["-> ", "-> chart ", "→ Chart "])}{name}"
   if goat % @style.file_count == @file {
-    return if @style.has_bare_arrows { arrow } else { "G{goat} {arrow}" }
+    has_branch = @style.draws_unknown or @family[goat] != Model { father: none, mother: none }
+    return if @style.has_bare_arrows and has_branch { arrow } else { "G{goat} {arrow}" }
   }
 
   // An arrow can't reach another file past a chart of the same name in this one.

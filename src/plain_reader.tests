@@ -124,6 +124,7 @@ fn Sheet.tag(self, at: Int, sheets: [Sheet]) -> Text? {
   }
 
   for sheet in named {
+    if tag is none and sheet.lines.all(line => line.role() is none) { continue }
     if tag is none or tag == sheet.root_tag() { return sheet.root_tag() }
   }
 

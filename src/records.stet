@@ -103,15 +103,21 @@ pub spec fn Records.say_just(self, charts: [Chart]) -> Bool {
   @come_from(charts) and every drawn in charts { @cover(drawn, charts) }
 }
 
-// For each chart's name, the tag that it starts from in each file that has a chart of that name.
-type Headings { roots: Map<Text, Map<Text, Text>>, charts: ProofOnly<List<Chart>> }
+// The goat that a chart starts from. With no branch, it may be just a date under the heading.
+data Root { tag: Text, has_branch: Bool }
+
+// For each chart's name, the goat that it starts from in each file that has a chart of that name.
+type Headings { roots: Map<Text, Map<Text, Root>>, charts: ProofOnly<List<Chart>> }
   claim is_index_of(@roots, @charts)
 
-spec fn is_index_of(roots: Map<Text, Map<Text, Text>>, charts: [Chart]) -> Bool {
+spec fn is_index_of(roots: Map<Text, Map<Text, Root>>, charts: [Chart]) -> Bool {
   (every name, by_file in roots {
-    every file, tag in by_file {
+    every file, root in by_file {
       any drawn in charts {
-        drawn.name == name and drawn.place.file == file and drawn.starts_from(tag)
+        drawn.name == name
+          and drawn.place.file == file
+          and drawn.starts_from(root.tag)
+          and root.has_branch == not drawn.tree.branches.is_empty()
       }
     }
   })
@@ -125,12 +131,13 @@ spec fn is_index_of(roots: Map<Text, Map<Text, Text>>, charts: [Chart]) -> Bool 
 fn Headings.new(charts: [Chart]) -> Headings {
   claim identical(result.charts, charts)
 
-  var roots = Map<Text, Map<Text, Text>>()
+  var roots = Map<Text, Map<Text, Root>>()
   for at, each_chart in charts {
     invariant is_index_of(roots, charts[..at])
 
     name = each_chart.name else continue
-    roots.get_or_insert(name, Map()).put(each_chart.place.file, each_chart.root_tag())
+    root = Root { tag: each_chart.root_tag(), has_branch: not each_chart.tree.branches.is_empty() }
+    roots.get_or_insert(name, Map()).put(each_chart.place.file, root)
   }
 
   Headings { roots, charts: proof_only(charts) }
@@ -148,11 +155,19 @@ fn Headings.resolve(self, label: Label, place: Place) -> Text? {
   name = label.continuation else return label.tag
   roots = @roots.get(name) else fail Problem { place, message: "there's no chart {name}" }
   if roots.get(place.file) is some(root) {
-    if label.tag is some(tag) and tag != root {
-      fail Problem { place, message: "chart {name} starts from {root}, and not from {tag}" }
+    if label.tag is some(tag) and tag != root.tag {
+      fail Problem { place, message: "chart {name} starts from {root.tag}, and not from {tag}" }
     }
 
-    return root
+    if label.tag is none and not root.has_branch {
+      fail Problem {
+        place,
+        message: "chart {name} has only {root.tag} and no branch, so write this goat's tag before "
+          + "the arrow",
+      }
+    }
+
+    return root.tag
   }
 
   tag = label.tag else fail Problem {
@@ -160,7 +175,7 @@ fn Headings.resolve(self, label: Label, place: Place) -> Text? {
     message: "chart {name} is in another file, so write this goat's tag before the arrow",
   }
 
-  if not roots.any((_, root) => root == tag) {
+  if not roots.any((_, root) => root.tag == tag) {
     fail Problem { place, message: "no chart {name} starts from {tag}" }
   }
 

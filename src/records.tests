@@ -23,10 +23,17 @@ test "a continuation stands for the goat that its chart starts from" {
 }
 
 test "a continuation looks in its own file first" {
-  expect summary("  /-- -> 2\nA1\nChart 2\nA2", "  /-- -> 2\nB1\nChart 2\nB2")
+  expect summary("  /-- -> 2\nA1\nChart 2\nA2\n\\- ?", "  /-- -> 2\nB1\nChart 2\nB2\n\\- ?")
     == "a:1 A2 father of A1, b:1 B2 father of B1"
   expect summary("  /-- B2 -> 2\nA1\nChart 2\nA2", "Chart 2\nB2")
     == "a:1: chart 2 starts from A2, and not from B2"
+}
+
+test "only an arrow with a tag leads to a chart with no branch, whatever other charts have" {
+  other = "Chart 2\nA2\n\\- ?"
+  expect summary("/-- A2 -> 2\nA1\nChart 2\nA2", other) == "a:1 A2 father of A1"
+  expect summary("/-- -> 2\nA1\nChart 2\nA2{each("", " --+")}", other)
+    == "a:1: chart 2 has only A2 and no branch, so write this goat's tag before the arrow"
 }
 
 test "a continuation only leads to another file by a matching tag" {
@@ -44,16 +51,16 @@ test "an arrow that repeats a heading's name doesn't lead to another chart" {
     == "a:5: there's already a chart 2, on line 3"
 }
 
-expect summary("/-- -> chart 2\nA1\nChart 2 :\nA2") == "a:1 A2 father of A1"
+expect summary("/-- -> chart 2\nA1\nChart 2 :\nA2\n\\- ?") == "a:1 A2 father of A1"
 
 test "an arrow leads to the chart whose name it repeats, however that's spelled" {
   pieces = ["", " ", "b", ":", "-", " +", " |", "┤", "→", " chart"]
   name = "2{each(pieces)}{each(pieces)}"
-  charts = "/-- -> chart {name}\nA1\nChart {name}{each("", ":")}\nA2\n"
+  charts = "/-- -> chart {name}\nA1\nChart {name}{each("", ":")}\nA2\n\\- ?\n"
   expect summary(charts) == "a:1 A2 father of A1"
 
   // Names that are too much alike may be refused, but never mixed up.
-  expect ["a:1 A2 father of A1", "a:5: there's already a chart 2, on line 3"].has(
+  expect ["a:1 A2 father of A1", "a:6: there's already a chart 2, on line 3"].has(
     summary("{charts}Chart 2\nA4")
   )
 }
