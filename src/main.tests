@@ -180,6 +180,30 @@ test "both reports warn of a tag that may be mistyped" with scenarios {
   })
 }
 
+test "tags look alike with І, Һ, Ѕ or Ј, and with L in either case" with scenarios {
+  stdout = """
+    Read 6 charts with no conflicts: 6 goats, 0 drawn in several places.
+
+    Tag     Name  Father  Mother  Drawn at
+    BI-7          ?       ?       alike.txt:1
+    ВІ-7          ?       ?       alike.txt:3
+    AL-101        ?       ?       alike.txt:5
+    al-1O1        ?       ?       alike.txt:7
+    HSJ-4         ?       ?       alike.txt:9
+    һѕј-4         ?       ?       alike.txt:11
+
+    Check these tags:
+    alike.txt:3: ВІ-7 looks like BI-7 at alike.txt:1 (they differ in Cyrillic and Latin letters), but they count as two goats
+    alike.txt:7: al-1O1 looks like AL-101 at alike.txt:5 (one has a letter for a digit), but they count as two goats
+    alike.txt:11: һѕј-4 looks like HSJ-4 at alike.txt:9 (they differ in Cyrillic and Latin letters), but they count as two goats
+
+    """
+  with_examples(() => {
+    write_file("alike.txt", "BI-7\n\nВІ-7\n\nAL-101\n\nal-1O1\n\nHSJ-4\n\nһѕј-4\n")
+    expect run_command("check alike.txt") == CommandResult { stdout }
+  })
+}
+
 test "a tag that's only in a name gets a warning, and isn't read as that goat" with scenarios {
   stdout = """
     Buck: A1
