@@ -33,14 +33,16 @@ test "the alphabet is blamed in any case, but not if both tags are Cyrillic" {
     == ["b:1: Ү-7 looks like У-7 at a:1, but they count as two goats"]
 }
 
-// The characters of each group are easily typed or read for each other.
+// The characters of each group are easily typed or read for each other, in either case.
 const twins: List<Text> = [
-  "0OoОо０", "1Il１", "3Зз", "7７᠗", "AaАаＡ", "BВ", "CcСс", "EeЕе", "HН", "KkКк", "MМ", "PpРр",
-  "TТ", "XxХх", "YyУуҮү",
+  "0OО０", "1IІL１", "3З", "7７᠗", "AАＡ", "BВ", "CС", "EЕ", "HНҺ", "JЈ", "KК", "MМ", "PР", "SЅ",
+  "TТ", "XХ", "YУҮ",
 ]
 
+fn in_either_case(group: Str) -> List<Char> { (group + unicode.lower(group)).char_list() }
+
 test "any character's twin gets one warning, wherever it is in a tag" {
-  chars = twins[each(0..twins.size)].char_list()
+  chars = in_either_case(twins[each(0..twins.size)])
   (before, after) =
     each(("", "5"), ("N-", "5"), ("N-5", "5"), ("N5", ""), ("N", "N-5"), ("N", "-5"))
   for a in chars {
@@ -50,6 +52,17 @@ test "any character's twin gets one warning, wherever it is in a tag" {
         == (first, second, if a == b { 0 } else { 1 })
     }
   }
+}
+
+test "tags get one warning, however many of their characters are twins" (seed: u64) {
+  var rng = random.new(seed), first = "5", second = "5"
+  for _ in 0..1 + rng.below(8) {
+    chars = in_either_case(twins[rng.below(twins.size)])
+    first.push_char(chars[rng.below(chars.size)])
+    second.push_char(chars[rng.below(chars.size)])
+  }
+
+  expect (first, second, warnings_for(first, second).size) == (first, second, Int(first != second))
 }
 
 test "tags that are plainly different" {
