@@ -40,7 +40,7 @@
 - Shared ancestors are in order of the sum of their distances from the pair, and unknown parents of their distance from the nearer of the pair. Ties are in the order in which the goats are first drawn.
 - A goat is shown with the first name that it's drawn with.
 - The percentage is rounded half up to two places, and says "about" if it was rounded. Only an exact 0 is shown as 0%.
-- Two tags look alike if they have the same runs of letters and of digits, whatever punctuation is between those, apart from case, leading zeros, the script of their digits, and Cyrillic letters for Latin ones of the same shape. They also do if one has O, I, l or З where the other has 0, 1 or 3, and their punctuation and leading zeros are the same. Other slips, such as swapped digits, 112 for 1-12 or Н for N, get no warning.
+- Two tags look alike if they have the same runs of letters and of digits, whatever punctuation is between those, apart from case, leading zeros, the script of their digits, and the Cyrillic АВЕКМНОРСТУХҮІҺЅЈ for the Latin ABEKMHOPCTYXYIHSJ. They also do if one has O, I, L or З, in either case, where the other has 0, 1, 1 or 3, and their punctuation and leading zeros are the same. Other slips, such as swapped digits, 112 for 1-12 or Н for N, get no warning.
 - For rule 13, words are split at white space, and one counts if it's exactly the tag of another goat in any given file, either whole or less anything but letters and digits at its ends. A tag gets one such warning on a line. Comments and chart names get none.
 - Warnings of tags that look alike come first, then those of two names, and then rule 13's, in the order of files, lines and words.
 - Warnings are a part of the report on standard output, and don't change the exit code.

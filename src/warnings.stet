@@ -7,8 +7,8 @@ import ./problems { Problem }
 import ./row
 
 // Cyrillic capitals, and the Latin ones that look the same.
-const cyrillic = "АВЕКМНОРСТУХҮ"
-const latin = "ABEKMHOPCTYXY"
+const cyrillic = "АВЕКМНОРСТУХҮІҺЅЈ"
+const latin = "ABEKMHOPCTYXYIHSJ"
 
 fn as_latin(c: Char) -> Char {
   if cyrillic.char_list().find(c) is some(at) { Char(latin[at]) } else { c }
@@ -48,7 +48,7 @@ fn runs_of(tag: Str) -> List<Text> {
 // Returns a tag with a digit for each letter that looks like one. This isn't a part of `runs_of`,
 // where the O of MO7 would be dropped as a leading zero.
 fn shape_of(tag: Str) -> Text {
-  plain_form(tag.replace("l", "1")).replace("I", "1").replace("O", "0").replace("З", "3")
+  plain_form(tag).replace("I", "1").replace("L", "1").replace("O", "0").replace("З", "3")
 }
 
 fn is_cyrillic(c: Char) -> Bool { unicode.script(c) is :cyrillic }
