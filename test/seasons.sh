@@ -1,0 +1,41 @@
+#!/bin/sh
+# Plans seasons of 5,000 does and 100 bucks with the built program, $PROGRAM. Each has to take
+# seconds, whatever the herd and the order of its goats.
+set -eu
+
+# Writes the file charts by an awk program, which calls chart(kid, father, mother) for each one.
+# below(n) gives the same random numbers in any awk.
+write_charts() {
+  awk 'function below(n) { seed = seed * 16807 % 2147483647; return seed % n }
+    function chart(kid, father, mother) {
+      print (father ? "/-- " father "\n" : "") kid (mother ? "\n\\-- " mother : "") "\n"
+    }
+    BEGIN { seed = 1; '"$1"' }' > charts
+}
+
+# These take the arguments of seq, which for bucks follow their number.
+does() { seq -f 'doe D%g' "$@"; }
+bucks() { number=$1; shift; seq -f "buck B%g $number" "$@"; }
+
+# Takes a season's name, the checksum of its report, and its lines. The reports were worked out by
+# another search, which folded all three rules into one cost.
+expect_plan() {
+  name=$1 expected=$2
+  shift 2
+  printf '%s\n' 'limit 6.25%' "$@" > season
+  timeout 30 "$PROGRAM" plan season charts > plan || { echo "$name: no plan in 30 s"; exit 1; }
+  [ "$(cksum < plan | cut -d ' ' -f 1)" = "$expected" ] || { echo "$name: wrong report"; exit 1; }
+}
+
+# The last half of the bucks and of the does share a father, so nearly all plans tie.
+write_charts 'for (i = 1; i <= 100; i++) chart("B" i, i > 50 ? "S1" : "")
+  for (i = 1; i <= 5000; i++) chart("D" i, i > 2500 ? "S1" : "")'
+expect_plan 'related does last' 977455701 "$(bucks 50 100)" "$(does 5000)"
+
+# A closed herd, with 10 bucks and 500 does from each of ten years of random matings.
+write_charts 'for (year = 0; year < 10; year++) for (i = 1; i <= 510; i++) {
+  kid = i <= 10 ? "B" year * 10 + i : "D" year * 500 + i - 10
+  father = year ? "B" 1 + below(year * 10) : ""
+  chart(kid, father, year ? "D" 1 + below(year * 500) : "")
+}'
+expect_plan 'oldest first' 4260003745 "$(bucks 50 100)" "$(does 5000)"
