@@ -31,6 +31,8 @@ expect_plan() {
 write_charts 'for (i = 1; i <= 100; i++) chart("B" i, i > 50 ? "S1" : "")
   for (i = 1; i <= 5000; i++) chart("D" i, i > 2500 ? "S1" : "")'
 expect_plan 'related does last' 977455701 "$(bucks 50 100)" "$(does 5000)"
+expect_plan 'related does first' 1068357469 "$(bucks 50 100)" "$(does 5000 -1 1)"
+expect_plan 'related does last, with too few places' 1328270314 "$(bucks 40 100)" "$(does 5000)"
 
 # A closed herd, with 10 bucks and 500 does from each of ten years of random matings.
 write_charts 'for (year = 0; year < 10; year++) for (i = 1; i <= 510; i++) {
@@ -39,3 +41,13 @@ write_charts 'for (year = 0; year < 10; year++) for (i = 1; i <= 510; i++) {
   chart(kid, father, year ? "D" 1 + below(year * 500) : "")
 }'
 expect_plan 'oldest first' 4260003745 "$(bucks 50 100)" "$(does 5000)"
+expect_plan 'youngest does first' 3356484004 "$(bucks 50 100)" "$(does 5000 -1 1)"
+expect_plan 'youngest bucks first' 1883370207 "$(bucks 50 100 -1 1)" "$(does 5000)"
+expect_plan 'too few places' 2744689365 "$(bucks 30 100)" "$(does 5000 -1 1)"
+expect_plan 'one buck for half' 513422871 "$(bucks 2500 1; bucks 25 2 100)" "$(does 5000)"
+
+# No goats are related.
+write_charts 'for (i = 1; i <= 100; i++) chart("B" i); for (i = 1; i <= 5000; i++) chart("D" i)'
+kept=$(seq 2501 5000 | awk '{ print "doe D" $1, "with B" $1 % 50 + 1 }')
+expect_plan 'unrelated' 2553083444 "$(bucks 50 100)" "$(does 5000)"
+expect_plan 'kept does last' 1140989898 "$(bucks 50 100)" "$(does 2500)" "$kept"
