@@ -20,6 +20,25 @@ test "a doe only leaves an option that has to be filled if another takes her pla
   expect ties_of([[0, 1], [1, 2]], [1, 1, 1], must_fill: [1]).earliest([1, 2]) == [0, 1]
 }
 
+test "the check refuses a dead end that a doe could enter" {
+  (options, capacities, must_fill, inside, is_right): (
+    List<Size>,
+    List<Int>,
+    List<Int>,
+    List<Bool>,
+    Bool,
+  ) = each(
+    ([0], [1, 1], [], [true, false], true),
+    ([0], [2, 1], [1], [true, false], true),
+    ([0], [1, 1], [], [false, false], false),    // It lacks her earlier option.
+    ([0], [1, 1], [], [true, true], false),      // It has her own.
+    ([0, 1], [1, 1], [], [true, false], false),  // The later doe can leave it.
+    ([0], [2, 1], [], [true, false], false),     // It has room.
+  )
+  expect ties_of([[0, 1], options], capacities, must_fill).check_dead_end([1, 0], [1, 1], 0, inside)
+    == is_right
+}
+
 // Lists every way to give each doe one of her options, the earliest first.
 fn all_choices(options: [List<Size>]) -> List<List<Size>> {
   last = options.last() else return [[]]
