@@ -1,17 +1,14 @@
-// Gives each doe one of several options, at the lowest total cost.
+// Gives each doe one of several options, at the lowest total cost, and on a tie the earliest.
 //
 // Does are added one at a time, each by the cheapest chain of moves that makes room for her. A full
 // option has a price, which is just high enough that no doe would rather have it than her own.
 // Those prices show that no other choices cost less, and they're checked at the end.
 import big { Integer, Nat }
+import ./ties { Quota, Ties, count_of, is_as_early }
 
 // `costs` has a row for each doe, with none for an option that she can't have. `capacities` says
 // how many does each option can take.
 pub data Market { costs: List<List<Integer?>>, capacities: List<Nat> }
-
-pub spec fn count_of(choices: [Size], option: Int) -> Int {
-  choices.count(choice => choice == option)
-}
 
 pub spec fn cost_in(costs: [Integer?], option: Int) -> Int? {
   if 0 <= option < costs.size and costs[option] is some(cost) { cost.value() } else { none }
@@ -32,6 +29,12 @@ pub spec fn Market.total(self, choices: [Size], does: Int) -> Int {
 
   if does <= 0 or does > choices.size or does > @costs.size { return 0 }
   @total(choices, does - 1) + (cost_in(@costs[does - 1], choices[does - 1]) else 0)
+}
+
+// Whether `a` costs less, or costs the same and is as early.
+pub spec fn Market.is_as_good(self, a: [Size], b: [Size]) -> Bool {
+  (total_a, total_b) = (@total(a, @costs.size), @total(b, @costs.size))
+  total_a < total_b or (total_a == total_b and is_as_early(a, b))
 }
 
 // Each doe's option, and each option's price.
@@ -160,21 +163,18 @@ fn check_price(price: Integer, taken: Nat, capacity: Nat) -> Bool {
   }
 }
 
-spec fn Solution.is_balanced(self, market: Market) -> Bool {
-  @choices.size == market.costs.size
-    and @prices.size == market.capacities.size
-    and (every doe in 0..@choices.size { is_best_buy(market.costs[doe], @prices, @choices[doe]) })
-    and every option in 0..@prices.size {
-      is_fair(
-        @prices[option].value(),
-        count_of(@choices, option),
-        market.capacities[option].value(),
-      )
+// Whether each doe has a best buy at these prices, and each option that has a price is full.
+spec fn Market.clears(self, prices: [Integer], choices: [Size]) -> Bool {
+  choices.size == @costs.size
+    and prices.size == @capacities.size
+    and (every doe in 0..choices.size { is_best_buy(@costs[doe], prices, choices[doe]) })
+    and every option in 0..prices.size {
+      is_fair(prices[option].value(), count_of(choices, option), @capacities[option].value())
     }
 }
 
 fn Solution.is_right_for(self, market: Market) -> Bool {
-  claim if result { @is_balanced(market) }
+  claim if result { market.clears(@prices, @choices) }
 
   if @choices.size != market.costs.size or @prices.size != market.capacities.size { return false }
   for doe, choice in @choices {
@@ -188,11 +188,41 @@ fn Solution.is_right_for(self, market: Market) -> Bool {
   true
 }
 
+// Returns the options that cost a doe no more than her own, with their prices.
+fn best_buys(costs: [Integer?], prices: [Integer], own: Size) -> List<Size> {
+  claim every option: Size {
+    if is_best_buy(costs, prices, option) { result.has(option) }
+  }
+
+  paid = (costs[own] else panic("a doe only gets an option that she can have")).add(prices[own])
+  var found = List<Size>()
+  for option, offer in costs {
+    if offer is some(cost) and cost.add(prices[option]).compare(paid) <= 0 { found.push(option) }
+  }
+
+  found
+}
+
+fn Solution.ties(self, market: Market) -> Ties {
+  claim every other: List<Size> {
+    if market.clears(@prices, other) { result.allows(other) }
+  }
+
+  var options = List<List<Size>>()
+  for doe, row in market.costs { options.push(best_buys(row, @prices, @choices[doe])) }
+  quotas = List.filled_by(@prices.size, option => Quota {
+    capacity: market.capacities[option],
+    must_fill: @prices[option].sign() > 0,
+  })
+
+  Ties { options, quotas }
+}
+
 // Returns each doe's option. There has to be some way to give them all one.
 pub fn Market.cheapest(self) -> List<Size> {
   claim @allows(result)
   claim every other: List<Size> {
-    if @allows(other) { @total(result, @costs.size) <= @total(other, @costs.size) }
+    if @allows(other) { @is_as_good(result, other) }
   }
 
   // A doe with just one option has her place held, since it's slow to move others out of it later.
@@ -205,13 +235,13 @@ pub fn Market.cheapest(self) -> List<Size> {
     found.add_doe(self, held)
   }
 
+  found.choices = found.ties(self).earliest(found.choices)
   if not found.is_right_for(self) { panic("the prices show that the choices are the cheapest") }
 
   // Other choices cost at least as much with their prices, and their prices add up to no more.
+  // So they only tie if they clear the market at these same prices.
   prove every other: List<Size> {
-    if @allows(other) {
-      @total(found.choices, @costs.size) <= @total(other, @costs.size)
-    }
+    if @allows(other) { @is_as_good(found.choices, other) }
   } by {
     others_cost_more_with_prices(self, found, other, @costs.size)
     others_pay_less(self, found, other, @capacities.size)
@@ -231,7 +261,7 @@ spec fn bill(prices: [Integer], choices: [Size], does: Int, options: Int) -> Int
 }
 
 proof fn others_cost_more_with_prices(market: Market, found: Solution, other: [Size], does: Int) {
-  require found.is_balanced(market), market.allows(other), 0 <= does <= other.size
+  require market.clears(found.prices, found.choices), market.allows(other), 0 <= does <= other.size
   claim market.total(found.choices, does)
       + bill(found.prices, found.choices, does, found.prices.size)
     <= market.total(other, does) + bill(found.prices, other, does, found.prices.size)
@@ -251,7 +281,9 @@ proof fn bill_grows_by_one_option(prices: [Integer], choices: [Size], does: Int,
 }
 
 proof fn others_pay_less(market: Market, found: Solution, other: [Size], options: Int) {
-  require found.is_balanced(market), market.allows(other), 0 <= options <= found.prices.size
+  require market.clears(found.prices, found.choices),
+    market.allows(other),
+    0 <= options <= found.prices.size
   claim bill(found.prices, other, other.size, options)
     <= bill(found.prices, found.choices, other.size, options)
   decreases options

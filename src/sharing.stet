@@ -2,9 +2,10 @@
 part sharing_proof
 
 import big { Integer, Nat, power }
-import ./assignment { Market, cost_in, count_of }
+import ./assignment { Market, cost_in }
 import ./fraction { Fraction, Ratio, is_at_most, is_same, plus }
 import ./rational { Rational }
+import ./ties { count_of, is_as_early }
 
 // `coefficients` has a row for each doe, and a column for each buck's capacity. `kept_with` has,
 // for each doe, the position of the buck that she has to have, if there is one.
@@ -63,13 +64,6 @@ pub spec fn Flock.sum(self, choices: [Size], does: Int) -> Ratio {
   plus(@sum(choices, does - 1), @coefficient(does - 1, choices[does - 1]))
 }
 
-// Whether `a` has the earlier buck for the first doe that they differ on, if there is one.
-pub spec fn is_as_early(a: [Size], b: [Size]) -> Bool {
-  a.size == b.size and every doe in 0..a.size {
-    if a[..doe] == b[..doe] { a[doe] <= b[doe] }
-  }
-}
-
 // The three rules: the fewest does left out, then the lowest sum, and then the earliest bucks.
 pub spec fn Flock.is_as_good(self, a: [Size], b: [Size]) -> Bool {
   (left_by_a, left_by_b) = (count_of(a, @capacities.size), count_of(b, @capacities.size))
@@ -120,14 +114,11 @@ spec fn Flock.units(self, halvings: Size, doe: Int, choice: Int) -> Int {
 }
 
 spec fn Flock.cost(self, halvings: Size, doe: Int, choice: Int) -> Int {
-  (does, base) = (@coefficients.size, @capacities.size + 1)
-  units = if choice == @capacities.size {
-    (does + 1) * power(2, halvings)
+  if choice == @capacities.size {
+    (@coefficients.size + 1) * power(2, halvings)
   } else {
     @units(halvings, doe, choice)
   }
-
-  units * power(base, does) + choice * power(base, does - 1 - doe)
 }
 
 spec fn Flock.has_costs(self, halvings: Size, doe: Int, row: [Integer?]) -> Bool {
@@ -155,45 +146,34 @@ spec fn Flock.has_market(self, halvings: Size, market: Market) -> Bool {
     and market.capacities[@capacities.size].value() == @coefficients.size
 }
 
-// Folds the three rules into one cost, in which each rule outweighs all that the later ones can add
-// up to. The lowest digits of a plan's total are its choices, the first doe's first. Above those is
-// the sum of its coefficients, and above that, how many does it leaves out.
+// Folds the first two rules into one cost, in which leaving a doe out outweighs any sum of
+// coefficients. The market breaks its ties by the third.
 fn Flock.market(self, halvings: Size) -> Market {
   proved require @is_complete(), @fits_in(halvings)
   claim @has_market(halvings, result)
 
   does = @coefficients.size
-  base = Nat.from_u64(u64(@no_buck() + 1))
-  above_choices = base.pow(does)
-  left_out = Nat.from_u64(u64(does + 1)).shl(halvings)
+  left_out = Nat.from_u64(u64(does + 1)).shl(halvings).to_integer()
   var costs = List<List<Integer?>>()
   for doe, coefficients in @coefficients {
     invariant costs.size == doe and every done in 0..doe {
       costs[done].size == @capacities.size + 1 and @has_costs(halvings, done, costs[done])
     }
 
-    digit = base.pow(does - 1 - doe)
     kept = @kept_with[doe]
     var row = List<Integer?>()
     for buck, coefficient in coefficients {
       invariant row.size == buck and @has_costs(halvings, doe, row)
 
-      units = coefficient.in_units(halvings)
       is_open = (kept is none or kept == buck) and @permits(coefficient)
-      row.push(if is_open { weigh(units, above_choices, buck, digit) } else { none })
+      row.push(if is_open { coefficient.in_units(halvings).to_integer() } else { none })
     }
 
-    row.push(if kept is none { weigh(left_out, above_choices, @no_buck(), digit) } else { none })
+    row.push(if kept is none { left_out } else { none })
     costs.push(row)
   }
 
   Market { costs, capacities: @capacities + [Nat.from_u64(u64(does))] }
-}
-
-fn weigh(units: Nat, above_choices: Nat, choice: Size, digit: Nat) -> Integer {
-  claim result.value() == units.value() * above_choices.value() + choice * digit.value()
-
-  units.mul(above_choices).add(Nat.from_u64(u64(choice)).mul(digit)).to_integer()
 }
 
 // Returns each doe's choice. The kept pairs have to be within the limit and the bucks' numbers.
