@@ -44,85 +44,123 @@ data Solution { choices: List<Size>, prices: List<Integer> }
 // another option, that one's own chain fills her place.
 data Chain { cost: Integer, doe: Size }
 
-fn takers(choices: [Size], option: Size) -> Nat {
-  claim result.value() == count_of(choices, option)
+// What it adds to the total if a doe leaves her option for a certain other one.
+data Move { cost: Integer, doe: Size }
 
-  Nat.from_u64(u64(choices.count(choice => choice == option)))
+fn is_cheaper(a: Move, b: Move) -> Bool { a.cost.compare(b.cost) < 0 }
+
+// The solution for the does so far, and how many of them each option has. `moves[from][to]` saves a
+// chain from trying every doe of a full option. An option's row is empty until it gets a doe.
+data Search {
+  choices: List<Size> = [],
+  prices: List<Integer>,
+  taken: List<Size>,
+  moves: List<List<Heap<Move>>>,
 }
 
-fn Market.has_room(self, choices: [Size], held: [Size], option: Size) -> Bool {
-  takers(choices, option).add(Nat.from_u64(u64(held[option]))).compare(@capacities[option]) < 0
-}
-
-fn only_option(costs: [Integer?]) -> Size? {
-  if costs.count(offer => offer is not none) != 1 { return none }
-  costs.find_where(offer => offer is not none)
+fn Search.new(options: Size) -> Search {
+  Search {
+    prices: List.filled(options, Integer.from_int(0)),
+    taken: List.filled(options, 0),
+    moves: List.filled(options, []),
+  }
 }
 
 fn Market.cost(self, doe: Size, option: Size) -> read Integer {
   @costs[doe][option] else panic("a doe only gets an option that she can have")
 }
 
-// Tries moving a doe to each option that's still open, once it has cost `so_far` to free her.
-fn Market.try_moves(self, doe: Size, so_far: Integer, is_settled: [Bool], edit chains: [Chain?]) {
-  for option, offer in @costs[doe] {
+fn Search.has_room(self, market: Market, option: Size) -> Bool {
+  not ties.is_full(@taken[option], market.capacities[option])
+}
+
+// Tries the cheapest move from a full option to each that's still open, once it has cost `so_far`
+// to bring one more doe there.
+fn Search.try_moves(
+  edit self,
+  full: Size,
+  so_far: Integer,
+  is_settled: [Bool],
+  edit chains: [Chain?],
+) {
+  for option, edit moves in @moves[full] {
     if is_settled[option] { continue }
-    cost = so_far.add(offer else continue)
+
+    // A doe's moves stay behind when she leaves.
+    while moves.peek() is some(first) and @choices[first.doe] != full { moves.pop(is_cheaper) }
+    cheapest = moves.peek() else continue
+    cost = so_far.add(cheapest.cost)
     if chains[option] is some(best) and best.cost.compare(cost) <= 0 { continue }
-    chains[option] = Chain { cost, doe }
+    chains[option] = Chain { cost, doe: cheapest.doe }
   }
 }
 
-// Returns the open option whose chain and price cost the least together, with that chain's cost.
-fn nearest_open(chains: [Chain?], prices: [Integer], is_settled: [Bool]) -> (Size, Integer) {
+// Returns the open option whose chain and price cost the least together, with that chain's cost. On
+// a tie, one with room ends the search soonest.
+fn Search.nearest_open(
+  self,
+  market: Market,
+  chains: [Chain?],
+  is_settled: [Bool],
+) -> (Size, Integer) {
   var nearest: (Size, Integer)? = none
   for option, chain in chains {
     if is_settled[option] { continue }
-    total = (chain else continue).cost.add(prices[option])
-    if nearest is some((_, least)) and least.compare(total) <= 0 { continue }
+    total = (chain else continue).cost.add(@prices[option])
+    if nearest is some((best, least)) {
+      order = least.compare(total)
+      if order < 0 or (order == 0 and @has_room(market, best)) { continue }
+    }
+
     nearest = (option, total)
   }
 
   (option, total) = nearest else panic("there's room for every doe")
-  (option, total.sub(prices[option]))
+  (option, total.sub(@prices[option]))
 }
 
 // This is Dijkstra's search, over the options. With the prices counted in, no move saves anything.
-// `held` has the number of each option's places that are held for later does.
-fn Solution.add_doe(edit self, market: Market, held: [Size]) {
-  newcomer = @choices.size
-  var chains = List<Chain?>.filled(@prices.size, none)
+fn Search.add_doe(edit self, market: Market) {
+  doe = @choices.size
+  var chains = market.costs[doe].map(offer => offer.map(cost => Chain { cost, doe }))
   var is_settled = List.filled(@prices.size, false)
-  market.try_moves(newcomer, Integer.from_int(0), is_settled, edit chains)
   loop {
-    (option, cost) = nearest_open(chains, @prices, is_settled)
-    if market.has_room(@choices, held, option) {
+    (option, cost) = @nearest_open(market, chains, is_settled)
+    if @has_room(market, option) {
       for full, chain in chains {
         if is_settled[full] and chain is some(found) { @prices[full] = cost.sub(found.cost) }
       }
 
-      @move_along(chains, option)
+      @move_along(market, chains, option)
       return
     }
 
     is_settled[option] = true
-    for doe, choice in @choices {
-      if choice != option { continue }
-      market.try_moves(doe, cost.sub(market.cost(doe, option)), is_settled, edit chains)
-    }
+    @try_moves(option, cost, is_settled, edit chains)
   }
 }
 
 // Makes a chain's moves, from the option with room back to the new doe.
-fn Solution.move_along(edit self, chains: [Chain?], end: Size) {
+fn Search.move_along(edit self, market: Market, chains: [Chain?], end: Size) {
+  @taken[end] += 1
   var option = end
   loop {
     chain = chains[option] else panic("a doe only leaves an option that has a chain")
+    @add_moves(market, chain.doe, option)
     if chain.doe == @choices.size { break }
     option = replace(edit @choices[chain.doe], option)
   }
 
   @choices.push(option)
+}
+
+// Notes the moves that a doe could make from her new option.
+fn Search.add_moves(edit self, market: Market, doe: Size, own: Size) {
+  @moves[own].grow_to(@prices.size, Heap())
+  for option, offer in market.costs[doe] {
+    cost = (offer else continue).sub(market.cost(doe, own))
+    @moves[own][option].push(Move { cost, doe }, is_cheaper)
+  }
 }
 
 // Whether a doe can have this option, and no other would cost her less, with its price.
@@ -151,6 +189,12 @@ fn check_buy(costs: [Integer?], prices: [Integer], choice: Size) -> Bool {
 // Whether an option has no more does than it can take, and is free unless it's full.
 spec fn is_fair(price: Int, taken: Int, capacity: Int) -> Bool {
   (taken < capacity and price == 0) or (taken == capacity and price >= 0)
+}
+
+fn takers(choices: [Size], option: Size) -> Nat {
+  claim result.value() == count_of(choices, option)
+
+  Nat.from_u64(u64(choices.count(choice => choice == option)))
 }
 
 fn check_price(price: Integer, taken: Nat, capacity: Nat) -> Bool {
@@ -225,16 +269,10 @@ pub fn Market.cheapest(self) -> List<Size> {
     if @allows(other) { @is_as_good(result, other) }
   }
 
-  // A doe with just one option has her place held, since it's slow to move others out of it later.
-  var held = List<Size>.filled(@capacities.size, 0)
-  for option in @costs.filter_map(row => only_option(row)) { held[option] += 1 }
+  var search = Search(@capacities.size)
+  for _ in @costs { search.add_doe(self) }
 
-  var found = Solution { choices: [], prices: List.filled(@capacities.size, Integer.from_int(0)) }
-  for row in @costs {
-    if only_option(row) is some(option) { held[option] -= 1 }
-    found.add_doe(self, held)
-  }
-
+  var found = Solution { choices: search.choices, prices: search.prices }
   found.choices = found.ties(self).earliest(found.choices)
   if not found.is_right_for(self) { panic("the prices show that the choices are the cheapest") }
 
