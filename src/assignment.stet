@@ -233,27 +233,33 @@ fn Solution.is_right_for(self, market: Market) -> Bool {
 }
 
 // Returns the options that cost a doe no more than her own, with their prices.
-fn best_buys(costs: [Integer?], prices: [Integer], own: Size) -> List<Size> {
+fn Market.best_buys(self, doe: Size, own: Size, prices: [Integer]) -> List<Size> {
   claim every option: Size {
-    if is_best_buy(costs, prices, option) { result.has(option) }
+    if is_best_buy(@costs[doe], prices, option) { result.has(option) }
   }
 
-  paid = (costs[own] else panic("a doe only gets an option that she can have")).add(prices[own])
+  paid = @cost(doe, own).add(prices[own])
+  prove cost_in(@costs[doe], own) == paid.value() - prices[own].value()
   var found = List<Size>()
-  for option, offer in costs {
+  for option, offer in @costs[doe] {
+    invariant every done in 0..option {
+      if is_best_buy(@costs[doe], prices, done) { found.has(done) }
+    }
+
     if offer is some(cost) and cost.add(prices[option]).compare(paid) <= 0 { found.push(option) }
   }
 
   found
 }
 
+// Describes all the choices that cost as little as these.
 fn Solution.ties(self, market: Market) -> Ties {
   claim every other: List<Size> {
     if market.clears(@prices, other) { result.allows(other) }
   }
 
   var options = List<List<Size>>()
-  for doe, row in market.costs { options.push(best_buys(row, @prices, @choices[doe])) }
+  for doe in 0..market.costs.size { options.push(market.best_buys(doe, @choices[doe], @prices)) }
   quotas = List.filled_by(@prices.size, option => Quota {
     capacity: market.capacities[option],
     must_fill: @prices[option].sign() > 0,
@@ -300,9 +306,15 @@ spec fn bill(prices: [Integer], choices: [Size], does: Int, options: Int) -> Int
 
 proof fn others_cost_more_with_prices(market: Market, found: Solution, other: [Size], does: Int) {
   require market.clears(found.prices, found.choices), market.allows(other), 0 <= does <= other.size
-  claim market.total(found.choices, does)
-      + bill(found.prices, found.choices, does, found.prices.size)
-    <= market.total(other, does) + bill(found.prices, other, does, found.prices.size)
+
+  spec own =
+    market.total(found.choices, does) + bill(found.prices, found.choices, does, found.prices.size)
+  spec others = market.total(other, does) + bill(found.prices, other, does, found.prices.size)
+  claim own <= others
+  claim if own == others {
+    every doe in 0..does { is_best_buy(market.costs[doe], found.prices, other[doe]) }
+  }
+
   decreases does
 
   if does > 0 { others_cost_more_with_prices(market, found, other, does - 1) }
@@ -324,6 +336,17 @@ proof fn others_pay_less(market: Market, found: Solution, other: [Size], options
     0 <= options <= found.prices.size
   claim bill(found.prices, other, other.size, options)
     <= bill(found.prices, found.choices, other.size, options)
+  claim if bill(found.prices, other, other.size, options)
+      == bill(found.prices, found.choices, other.size, options) {
+    every option in 0..options {
+      is_fair(
+        found.prices[option].value(),
+        count_of(other, option),
+        market.capacities[option].value(),
+      )
+    }
+  }
+
   decreases options
 
   if options > 0 {
