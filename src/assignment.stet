@@ -239,7 +239,6 @@ fn Market.best_buys(self, doe: Size, own: Size, prices: [Integer]) -> List<Size>
   }
 
   paid = @cost(doe, own).add(prices[own])
-  prove cost_in(@costs[doe], own) == paid.value() - prices[own].value()
   var found = List<Size>()
   for option, offer in @costs[doe] {
     invariant every done in 0..option {

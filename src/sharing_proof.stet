@@ -60,11 +60,8 @@ proof fn a_total_has_two_parts(
 
   if does > 0 {
     a_total_has_two_parts(flock, halvings, market, choices, does - 1)
-    (bucks, choice) = (flock.capacities.size, choices[does - 1])
-    prove count_of(choices[..does], bucks)
-      == count_of(choices[..does - 1], bucks) + Int(choice == bucks)
     prove market.total(choices, does)
-      == market.total(choices, does - 1) + flock.cost(halvings, does - 1, choice)
+      == market.total(choices, does - 1) + flock.cost(halvings, does - 1, choices[does - 1])
   }
 }
 
@@ -81,6 +78,8 @@ proof fn cheaper_is_better(flock: Flock, halvings: Size, market: Market, a: [Siz
   (does, bucks) = (a.size, flock.capacities.size)
   (units_a, units_b) =
     (flock.sum_in_units(halvings, a, does), flock.sum_in_units(halvings, b, does))
+
+  // In each total, the does that are left out outweigh the sum.
   a_total_has_two_parts(flock, halvings, market, a, does)
   a_total_has_two_parts(flock, halvings, market, b, does)
   the_sum_is_exact(flock, halvings, a, does)

@@ -193,8 +193,6 @@ pub fn Ties.earliest(self, take start: List<Size>) -> List<Size> {
   taken = List.filled_by(@quotas.size, option => Size(choices.count(choice => choice == option)))
   if choices.size != @options.size { panic("each doe has a choice") }
   for doe, inside in dead_ends {
-    invariant every done in 0..doe { @is_dead_end(choices, done, dead_ends[done]) }
-
     if not @check_dead_end(choices, taken, doe, inside) {
       panic("no doe can have an earlier option")
     }

@@ -25,8 +25,6 @@ proof fn a_doe_counts_on_her_side(
 
   if options > 0 {
     a_doe_counts_on_her_side(side, inside, choices, doe, options - 1)
-    prove count_of(choices[..doe + 1], options - 1)
-      == count_of(choices[..doe], options - 1) + Int(choices[doe] == options - 1)
   }
 }
 
@@ -58,26 +56,6 @@ proof fn a_side_gains_a_doe(
   }
 }
 
-proof fn a_side_gains_only_if_an_option_does(
-  side: Bool,
-  inside: [Bool],
-  a: [Size],
-  b: [Size],
-  options: Int,
-) {
-  require 0 <= options <= inside.size
-  claim count_on(side, inside, b, options) <= count_on(side, inside, a, options)
-    or any option in 0..options {
-      inside[option] == side and count_of(b, option) > count_of(a, option)
-    }
-
-  decreases options
-
-  if options > 0 {
-    a_side_gains_only_if_an_option_does(side, inside, a, b, options - 1)
-  }
-}
-
 // Otherwise an option inside would gain a doe, and one outside would lose one.
 proof fn no_choices_enter_a_dead_end(
   ties: Ties,
@@ -92,7 +70,5 @@ proof fn no_choices_enter_a_dead_end(
   if other[doe] < choices[doe] {
     a_side_gains_a_doe(true, inside, choices, other, doe, choices.size)
     a_side_gains_a_doe(false, inside, other, choices, doe, choices.size)
-    a_side_gains_only_if_an_option_does(true, inside, choices, other, inside.size)
-    a_side_gains_only_if_an_option_does(false, inside, other, choices, inside.size)
   }
 }
