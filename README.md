@@ -249,6 +249,18 @@ take a second and 150 MB, and of 2,000 goats, 14 seconds and 2 GB.
 
 Planning 500 does and 20 bucks in a closed herd of 6,000 goats takes under a second and about
 100 MB. The worst such charts that were tried, with 3,000 tangled generations, took 5 seconds and
-2.4 GB. With 5,000 does, 100 bucks and four generations of 10,000 goats, it's 9 seconds and 1.2 GB.
-A season with kept does can take about twice as long, since their coefficients are also worked out
-when its lines are checked.
+2.4 GB. These were measured with 5,000 does, 100 bucks of 50 does each and `limit 6.25%`:
+
+| Herd | Seconds | With the does reversed | Memory |
+|-|-|-|-|
+| No goats are related | 0.2 | 0.2 | 85 MB |
+| The last 50 bucks and last 2,500 does share a father | 0.7 | 0.1 | 95 MB |
+| A closed herd from ten years of random matings, oldest first | 0.7 | 0.4 | 100 MB |
+| The same, with all parents from the year before | 1.3 | 1.5 | 150 MB |
+
+With four generations of 10,000 goats, such a season takes 5 seconds and 800 MB. The slowest that
+was tried, with two lines of 100 generations from one buck, took 6 seconds and 700 MB.
+
+A large season needs memory even when no goats are related: about 170 bytes for each pair of a doe
+and a buck, so 20,000 does and 100 bucks take 330 MB. A season with kept does can take about twice
+as long, since their coefficients are also worked out when its lines are checked.
