@@ -1,7 +1,7 @@
 # Notes
 
 ## Open questions about the spec
-- What should `plan` do if a kept pair is over the limit, or more does are kept with a buck than his number? The ticket says that the plan keeps her with her buck, but doesn't lift rule 9, and both can't hold. For now the season is refused with 2, at her line, so that the herder chooses what to change. The other ways would be to leave her unplaced, or to let `with` override the limit and the number.
+None.
 
 ## Rules that must always hold
 1. A goat gets the father drawn above it and the mother drawn below it. A branch or a continuation that leads nowhere is refused, and never guessed at.
@@ -28,7 +28,8 @@
 - A name or a remark is refused if a `+` in it touches `-`, `–` or `—`. An arrow's dashes don't count, so `Grade A+--> chart 2` is followed.
 - A branch's corner needs at least one dash after it.
 - A corner with a dash after it, such as `/-`, is refused in a heading, a tag, a name or a remark, since it's probably a goat whose line break was lost. A comment may have one, so that a doubtful parent can be commented out.
-- Lines end with LF or CR LF. Any other line break or control character in a line is refused, even in a comment, apart from a tab that's neither in a drawing's indent nor before the end of a goat's fork.
+- A line of only white space, such as a form feed, is blank, in a chart or a season.
+- Lines end with LF or CR LF. Any other line break or control character in a line that isn't blank is refused, even in a comment, apart from a tab that's neither in a drawing's indent nor before the end of a goat's fork.
 - A `?` can't have parents, so an untagged goat whose parents are known needs a made-up tag.
 - A tag is unique across herds. If two herders both have a goat 17, they need prefixes.
 - In a tag that's all zeros, any script's zero counts, such as the Mongolian ᠐.
@@ -48,6 +49,7 @@
 - A season's numbers are in the digits 0 to 9, with no sign or commas, and may be of any length. A percentage's point needs a digit on each side. A bare number, even 0, isn't a limit.
 - A season's words `limit`, `buck`, `doe` and `with` are in lower case. A `#` only starts a comment if nothing but spaces or tabs comes before it, and as in a chart, a comment can't have a control character.
 - Each bad line of a season gets one problem. A line with a bad number still counts as the first limit, or as listing its tag, but a line of another form doesn't. The limit, bucks or does are only called missing if no line starts with their word.
+- A kept pair that's over the limit, or past the buck's number, refuses the season, with 2 and at her line.
 - A `with` line's problem is the first of these: the doe herself, a buck that no line lists, a pair over the limit, and a buck whose number is used up by earlier kept does. A doe whose line is bad uses none of his number, but still counts as listed.
 - If a buck's line has a bad tag or number, the lines that name him aren't blamed for it. Their pairs are checked once it's mended, as are all the pairs' coefficients if the limit is bad.
 - A season that can't be read exits 2 even if the charts would be refused, as any file that can't be read does.

@@ -12,6 +12,11 @@ test "headings and blank lines separate charts" {
     == "-=A1 -=A2 2=A3 Bat's herd=A4 -=A5"
 }
 
+test "a line of only white space is blank" {
+  space = each("\u{c}", "\u{b}", "\r ", "\u{85}", " \u{2028}\t")
+  expect summary("A1\n{space}\nB1") == "-=A1 -=B1"
+}
+
 test "comments, a byte-order mark and Windows line ends are ignored" {
   expect summary("\u{feff}Chart 1\r\n  /-- A2\r\n  # from memory\r\nA1\r\n") == "1=A1"
 }

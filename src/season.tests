@@ -108,6 +108,11 @@ test "a line of another form is refused" {
     == "s:4: expected `limit AMOUNT`, `buck TAG NUMBER`, `doe TAG` or `doe TAG with BUCK`"
 }
 
+test "a line of only white space is blank" {
+  space = each("\u{c}", "\u{b}", "\r ", "\u{85}", " \u{2028}\t")
+  expect outcome("limit 5%\nbuck B1 1\n{space}\ndoe D1") == "1/20; B1 1; D1"
+}
+
 test "a comment can't hide a doe behind another kind of line break" {
   expect outcome("limit 5%\nbuck B1 1\ndoe D1\n# new{each("\r", "\u{2028}")}doe Д2")
     == "s:4: this line has a control character"
