@@ -172,6 +172,11 @@ A fork like ` --+` has a space before it, and ends its line, apart from a contin
 a remark in which `+` touches `-`, `–` or `—` is refused, as in `Altai-+` or `Altai -+- S1 Bor`.
 `Grade A+` and `Khar-Alag` are fine.
 
+Other slips are read as they're typed. A line's first word is a tag if it has the form of one, so
+`9999` for an unknown father, `S1Bor` with its space lost and a page number are all taken for tags.
+A tag that's typed as `#17` makes a comment, and a file that's cut short may still be a good chart.
+Run `check` to see what was read.
+
 ## What's proved, and what's tested
 The proofs are about the charts and the season as the program has read them. Reading the lines is
 only tested, and so is printing the report. So a goat that's misread as a part of a name isn't
@@ -215,14 +220,18 @@ These are only tested, with examples:
 - That a season is read as it's typed: that its limit, its numbers and all its goats reach the plan,
   in order, and that each `with` line marks its doe as kept with the buck that it names.
 - That a season is refused just when it's bad.
-- Reading the command line and the files, the exit codes, the warnings and the wording of problems.
+- Reading the command line and the files, the exit codes, the warning of two names for one tag, and
+  the wording of problems.
 - That a chart that can't be read refuses the run and isn't skipped, that a chart starts from a
   tagged goat, and that a file has no two charts of one name.
 
 These are only tested, with examples and against slow models on generated families:
 - Splitting a file into charts, reading each line and each chart's name, and handing them all on to
   the proved steps.
-- Finding where a fork ends, and refusing a tag that's all zeros or a name with the word "chart".
+- Finding where a fork ends, and refusing a tag that's all zeros, or a name with a fork or the word
+  "chart" in it.
+- That tags which look alike get a warning. So does another goat's tag in a name or a remark, and it
+  changes no parent.
 - That good charts get through those steps and their continuations. The generated charts span
   several files, in both styles of drawing.
 - That a chart with a typing slip is either refused or read just as it's typed, and that one wrong
