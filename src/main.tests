@@ -55,6 +55,28 @@ test "naming a file again, by any path, changes nothing" with scenarios {
   })
 }
 
+test "a file with a byte-order mark, CR LF and a form feed is read, and just once" with scenarios {
+  stdout = """
+    Buck: A1 Bor
+    Doe:  B1
+    Inbreeding coefficient of their kids: 1/4 (25%)
+
+    Shared ancestors, nearest first:
+    Tag  Name  To the buck    To the doe
+    A1   Bor   the same goat  parent
+
+    These goats' unknown parents were treated as unrelated, so the true coefficient may be higher:
+    Tag  Name  Unknown       Side   Drawn at
+    A1   Bor   both parents  both   herd.txt:2
+    B1         mother        doe's  herd.txt:3
+
+    """
+  scenarios.run(main, autostart: false, () => {
+    write_file("herd.txt", "\u{feff}Chart 1\r\n  /-- A1 Bor\r\nB1\r\n\u{c}\r\nC1\r\n")
+    expect run_command("pair A1 B1 herd.txt ./herd.txt") == CommandResult { stdout }
+  })
+}
+
 test "a copy of a file is another file" with scenarios {
   with_examples(() => {
     write_file("copy", bat)
@@ -134,6 +156,55 @@ test "an ancestor is named by how far back it is, even if it's one of the pair" 
   with_examples(() => {
     write_file("f", "    /-- A6\n   /-- A5\n  /-- A4\n /-- A3\n/-- A2\nA1\n")
     expect run_command("pair A4 A1 f") == CommandResult { stdout }
+  })
+}
+
+test "an inbred shared ancestor counts for more, though his chart is in another file"
+    with scenarios {
+  start = """
+             ┌─ F1 Bor → chart 2
+    A1 Altai ┤
+             └─ ?
+
+      /-- F1
+    B1 Saran
+      \\-- M1
+    """
+  continued = """
+    Chart 2
+          /-- S1
+      /-- P1
+      |   \\-- S2
+    F1
+      |   /-- S1
+      \\-- P2
+          \\-- S2
+    """
+  stdout = """
+    Buck: A1 Altai
+    Doe:  B1 Saran
+    Inbreeding coefficient of their kids: 5/32 (about 15.63%)
+
+    Shared ancestors, nearest first:
+    Tag  Name  To the buck        To the doe
+    F1   Bor   parent             parent
+    P1         grandparent        grandparent
+    P2         grandparent        grandparent
+    S1         great-grandparent  great-grandparent
+    S2         great-grandparent  great-grandparent
+
+    These goats' unknown parents were treated as unrelated, so the true coefficient may be higher:
+    Tag  Name   Unknown       Side    Drawn at
+    A1   Altai  mother        buck's  bat.txt:2
+    M1          both parents  doe's   bat.txt:7
+    S1          both parents  both    oyun.txt:2
+    S2          both parents  both    oyun.txt:4
+
+    """
+  scenarios.run(main, autostart: false, () => {
+    write_file("bat.txt", start)
+    write_file("oyun.txt", continued)
+    expect run_command("pair A1 B1 bat.txt oyun.txt") == CommandResult { stdout }
   })
 }
 
@@ -229,6 +300,28 @@ test "a tag that's only in a name gets a warning, and isn't read as that goat" w
   })
 }
 
+test "tags that look alike are warned of before tags in names, which may end in a mark"
+    with scenarios {
+  stdout = """
+    Read 3 charts with no conflicts: 3 goats, 0 drawn in several places.
+
+    Tag     Name              Father  Mother  Drawn at
+    MN-010                    ?       ?       tags.txt:2
+    17.                       ?       ?       tags.txt:4
+    mn10    twin of (MN-010)  ?       ?       tags.txt:6
+
+    Check these tags:
+    tags.txt:6: mn10 looks like MN-010 at tags.txt:2, but they count as two goats
+    tags.txt:1: 17. is only in a name or remark here, so it isn't read as that goat
+    tags.txt:6: MN-010 is only in a name or remark here, so it isn't read as that goat
+
+    """
+  scenarios.run(main, autostart: false, () => {
+    write_file("tags.txt", "  /-- ? maybe 17.\nMN-010\n\n17.\n\nmn10 twin of (MN-010)\n")
+    expect run_command("check tags.txt") == CommandResult { stdout }
+  })
+}
+
 test "every command warns of a tag that isn't first on its line" with scenarios {
   warning = "f:1: S1 is only in a name or remark here, so it isn't read as that goat"
   with_examples(() => {
@@ -259,12 +352,35 @@ test "a pair that can't breed is refused with 2" with scenarios {
   })
 }
 
+test "a mother can't be the buck, even if her kid is no relation of the doe" with scenarios {
+  stderr = "pedigree: M1 is a mother at herd.txt:4, so it can't be the father of these kids; "
+    + "give the buck first, and then the doe\n"
+  scenarios.run(main, autostart: false, () => {
+    write_file("herd.txt", "A1\n\nB1\n  \\-- M1\n")
+    expect run_command("pair M1 A1 herd.txt") == CommandResult { exit_code: 2, stderr }
+  })
+}
+
 test "charts that disagree are refused with 1" with scenarios {
   stderr = "dorj.txt:1: the father of MN-201 is MN-103 here, but MN-101 at bat.txt:3\n"
   with_examples(() => {
     write_file("dorj.txt", "  /-- MN-103\nMN-201\n")
     expect run_command("{each("check", "pair MN-301 MN-202")} bat.txt dorj.txt")
       == CommandResult { exit_code: 1, stderr }
+  })
+}
+
+test "a loop through two files is refused with 1" with scenarios {
+  stderr = """
+    oyun.txt:5: A2 is its own ancestor: the mother of A2 is A3
+    oyun.txt:1: ...and the father of A3 is A1
+    bat.txt:1: ...and the father of A1 is A2
+
+    """
+  scenarios.run(main, autostart: false, () => {
+    write_file("bat.txt", "  /-- A2\nA1\n")
+    write_file("oyun.txt", "  /-- A1\nA3\n\nA2\n  \\-- A3\n")
+    expect run_command("check bat.txt oyun.txt") == CommandResult { exit_code: 1, stderr }
   })
 }
 
@@ -424,6 +540,41 @@ test "an arrow may lead to a chart with just a ? branch, or by a tag to one with
   with_examples(() => {
     write_file("good.txt", good)
     expect run_command("check good.txt") == CommandResult { stdout }
+  })
+}
+
+test "a long arrow that touches a name leaves its first dash in the name" with scenarios {
+  arrows = """
+      /-- F1 Bor --> chart 2
+    A1
+      \\-- M1 Saran--> chart 3
+
+    Chart 2
+    F1 Bor
+      \\-- M2 Grade A+--> chart 4
+
+    Chart 3
+    M1 Saran
+
+    Chart 4
+    M2
+    """
+  stdout = """
+    Read 4 charts with no conflicts: 4 goats, 3 drawn in several places.
+
+    Tag  Name       Father  Mother  Drawn at
+    F1   Bor        ?       M2      arrows.txt:1, arrows.txt:6
+    A1              F1      M1      arrows.txt:2
+    M1   Saran-     ?       ?       arrows.txt:3, arrows.txt:10
+    M2   Grade A+-  ?       ?       arrows.txt:7, arrows.txt:13
+
+    Check these tags:
+    arrows.txt:10: M1 is Saran here and Saran- at arrows.txt:3, but they count as one goat
+
+    """
+  scenarios.run(main, autostart: false, () => {
+    write_file("arrows.txt", arrows)
+    expect run_command("check arrows.txt") == CommandResult { stdout }
   })
 }
 
@@ -884,6 +1035,23 @@ test "a kept pair can't override the limit or a buck's number" with scenarios {
 
     """
   expect_plan(listed, [("herd.txt", small_herd)], CommandResult { exit_code: 2, stderr })
+}
+
+test "a kept pair is refused just over the limit, or just past a number that comes later"
+    with scenarios {
+  (listed, problem) = each(
+    (
+      "limit 12.49%\nbuck A1 2\ndoe B2\ndoe B1 with A1\n",
+      "B1 can't be kept with A1, since their coefficient of 1/8 (12.5%) is over the limit",
+    ),
+    (
+      "limit 12.5%\ndoe B1 with A1\ndoe B2\ndoe B3 with A1\nbuck A1 1\n",
+      "B3 can't be kept with A1, since earlier lines have used up his number, 1",
+    ),
+  )
+  charts = "  /-- S1\nA1\n\n  /-- S1\nB1\n\nB2\n\nB3\n"
+  stderr = "season.txt:4: {problem}\n"
+  expect_plan(listed, [("herd.txt", charts)], CommandResult { exit_code: 2, stderr })
 }
 
 test "plan prints the best plan for a generated family" (plan: Plan, style: Style) with scenarios {
