@@ -35,7 +35,7 @@ fn is_comment(content: Str) -> Bool {
 // A heading with a mistake in it is read as a line of a drawing, which reports the mistake.
 fn heading_name(line: Str) -> Text? {
   name = try row.chart_name(line)
-  if row.has_control_character(line) or row.has_branch(line) { none } else { name }
+  if row.has_control_character(line) or row.has_corner(line) { none } else { name }
 }
 
 // A chart ends at a heading or a blank line, but blank lines may follow its own heading.

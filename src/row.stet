@@ -1,4 +1,6 @@
-// Reads one line of a chart, such as `|    /-- MN-101 Khar -> chart 2`.
+// Reads one line of a chart, such as `|    /-- MN-101 Khar -> chart 2`. A line has bars, then a
+// corner, and then a label. `split_label` cuts a label into its parts, and `parse_label` judges
+// what each part holds.
 import unicode
 
 const bar_chars = "|│"
@@ -93,7 +95,7 @@ table corner_role(c: Char) -> Role? {
 
 // Whether a corner and a dash start a branch anywhere in the text. In a heading or a label, that's
 // a goat whose line break was lost, and it mustn't be read as a part of a name or a tag.
-pub fn has_branch(text: Str) -> Bool {
+pub fn has_corner(text: Str) -> Bool {
   var is_after_corner = false
   for c in text.chars {
     if is_after_corner and is_one_of(c, dash_chars) { return true }
@@ -103,21 +105,6 @@ pub fn has_branch(text: Str) -> Bool {
   false
 }
 
-// Whether a + touches a dash, even a long one, as an editor may make of `--`.
-fn has_fork(word: Str) -> Bool {
-  ["-+", "+-", "–+", "+–", "—+", "+—"].any(fork => word.contains(fork))
-}
-
-// In a name, that word is probably a continuation with no arrow. An accent that's typed after its
-// letter is joined to it first, so that it doesn't end a word.
-fn mentions_chart(name: Str) -> Bool {
-  unicode
-    .split_where(unicode.nfc(name), c => not unicode.is_letter(c))
-    .any(word => word.equals_no_case_ascii("chart"))
-}
-
-fn with_plain_arrows(text: Str) -> Text { text.replace("→", "->") }
-
 fn without_final_colon(text: Str) -> Str {
   unicode.split_suffix_where(text, c => c.is_space() or c == ':').0
 }
@@ -125,9 +112,9 @@ fn without_final_colon(text: Str) -> Str {
 // Returns NAME if the text is `chart NAME`, in any case, and with or without a final colon or fork.
 // Headings and arrows both get their names here, so that they can't disagree.
 pub fn chart_name(text: Str) -> Text? {
-  words = label_words(without_final_colon(text))
+  words = unicode.words(split_fork(without_final_colon(text)).0)
   if words.size < 2 or not words[0].equals_no_case_ascii("chart") { return none }
-  with_plain_arrows(words[1..].join(" ").trim_suffix(":"))
+  words[1..].join(" ").trim_suffix(":").replace("→", "->")
 }
 
 pub fn has_control_character(text: Str) -> Bool {
@@ -151,62 +138,110 @@ fn split_fork(text: Str) -> (Str, Str) {
   (before, drawn[before.size..])
 }
 
-// Returns the words of a label, without the fork that may be drawn after them.
-fn label_words(text: Str) -> List<Str> { unicode.words(split_fork(text).0) }
-
 // Returns the text up to the end of its fork, if it has some words and then a fork.
 fn through_final_fork(text: Str) -> Str? {
   (words, fork) = split_fork(text)
   if words.is_empty() or fork.is_empty() { none } else { text[..words.size + fork.size] }
 }
 
-// Returns a label up to the end of its fork, which may be on either side of a continuation. The
-// dashes of a long arrow, as in `A2 --> 2`, aren't a fork.
-fn through_fork(text: Str, label: Label) -> Str? {
-  if label.continuation is none { return through_final_fork(text) }
-
-  before_arrow = text.cut_text("->").0.cut_text("→").0
-  (goat, _) = unicode.split_suffix_where(before_arrow, c => is_one_of(c, dash_chars))
-  through_final_fork(without_final_colon(text)) else through_final_fork(goat)
+// Returns what's before a label's first arrow, and what's after it if there is one.
+fn split_arrow(text: Str) -> (Str, Str?) {
+  (typed, drawn) = (text.cut_text("->"), text.cut_text("→"))
+  if drawn.0.size < typed.0.size { drawn } else { typed }
 }
 
-fn parse_continuation(text: Str) -> Text {
-  chart_name(text) else chart_name("chart {text}") else fail Mistake.no_chart_name
+// A label as it's written, before any of it is judged. In `A1 Их Хар --+ -> chart 2`, the first
+// word is `A1`, the name is `Их Хар`, the target is ` chart 2` and the fork ends at the `+`.
+data LabelParts {
+  first_word: Str?,  // The tag, or a ?.
+  name: Text,
+  touches_arrow: Bool,  // Whether the last word runs into the arrow, as in `Saran--> 2`.
+  target: Str?,
+  through_fork: Str?,  // The label up to the end of its fork, if it has one.
 }
 
-fn parse_label(text: Str) -> Label {
-  if has_branch(text) { fail Mistake.drawing_in_name }
+fn split_label(text: Str) -> LabelParts {
+  (goat, target) = split_arrow(text)
+  (written, _) = split_fork(goat)
+  words = unicode.words(written)
+  through_fork = if target is none {
+    through_final_fork(text)
+  } else {
+    // A fork may be on either side of a continuation, but a long arrow's dashes aren't one.
+    (before_dashes, _) = unicode.split_suffix_where(goat, c => is_one_of(c, dash_chars))
+    through_final_fork(without_final_colon(text)) else through_final_fork(before_dashes)
+  }
 
-  plain = with_plain_arrows(text)
-  (goat, after_arrow) = plain.cut_text("->")
-  continuation: Text? = if after_arrow is some(target) { parse_continuation(target) } else { none }
-  words = label_words(goat)
-  if words.is_empty() {
+  LabelParts {
+    first_word: words.first(),
+    name: if words.is_empty() { "" } else { words[1..].join(" ") },
+    touches_arrow: target is not none and written.size == goat.size,
+    target,
+    through_fork,
+  }
+}
+
+// An arrow's target is a chart's name, with or without the word "chart".
+fn parse_target(target: Str) -> Text {
+  chart_name(target) else chart_name("chart {target}") else fail Mistake.no_chart_name
+}
+
+// Whether a + touches a dash, even a long one, as an editor may make of `--`.
+fn has_mistyped_fork(name: Str) -> Bool {
+  ["-+", "+-", "–+", "+–", "—+", "+—"].any(fork => name.contains(fork))
+}
+
+// A name or a remark may hold anything but a part of a drawing.
+fn check_name(name: Str, touches_arrow: Bool) {
+  // A fork in a name may have a parent after it, and couldn't show that a line was lost. The dash
+  // that a long arrow leaves in the name, as in `A+--> 2`, doesn't make one.
+  if has_mistyped_fork(if touches_arrow { name.trim_end_chars("-") } else { name }) {
+    fail Mistake.fork_in_name
+  }
+
+  // A second goat on the line would otherwise be read as a part of the name, and be lost.
+  if name.contains("--") or name.char_list().any(c => is_box_drawing(c) or c is '|' | '\\' | '>') {
+    fail Mistake.drawing_in_name
+  }
+}
+
+// The first word is a tag, or else the ? of a goat that has none.
+fn parse_tag(word: Str) -> Text? {
+  if word == "?" { return none }
+
+  // A fork or an arrow that touches a tag would otherwise make it another goat's.
+  if word.contains("--") or word.ends_with("-") { fail Mistake.drawing_in_tag(word) }
+  if not is_tag(word) { fail Mistake.bad_tag(word) }
+  if is_all_zeros(word) { fail Mistake.zero_tag(word) }
+  word
+}
+
+// In a name, that word is probably a continuation with no arrow. An accent that's typed after its
+// letter is joined to it first, so that it doesn't end a word.
+fn mentions_chart(name: Str) -> Bool {
+  unicode
+    .split_where(unicode.nfc(name), c => not unicode.is_letter(c))
+    .any(word => word.equals_no_case_ascii("chart"))
+}
+
+// A goat continues only by an arrow, and only if it isn't marked ?.
+fn check_continuation(label: Label) {
+  if label.tag is none and label.continuation is not none { fail Mistake.unknown_goat_continues }
+  if mentions_chart(label.name) { fail Mistake.chart_in_name }
+}
+
+// A line is refused for only one mistake, so the order here decides which.
+fn parse_label(parts: LabelParts) -> Label {
+  continuation = parts.target.map(target => parse_target(target))
+  first_word = parts.first_word else {
     if continuation is none { fail Mistake.no_goat }
     return Label { continuation }
   }
 
-  // A fork in a name may have a parent after it, and couldn't show that a line was lost. The dashes
-  // of a long arrow, as in `A+--> 2`, don't make one.
-  before_arrow = if continuation is none { goat } else { goat.trim_end_chars("-") }
-  if label_words(before_arrow)[1..].any(has_fork) { fail Mistake.fork_in_name }
-
-  // A second goat on the line would otherwise be read as a part of the name, and be lost.
-  name = words[1..].join(" ")
-  if name.contains("--") or name.char_list().any(c => is_box_drawing(c) or c is '|' | '\\' | '>') {
-    fail Mistake.drawing_in_name
-  }
-
-  if words[0] == "?" {
-    if continuation is not none { fail Mistake.unknown_goat_continues }
-    return Label { name }
-  }
-
-  // A fork or an arrow that touches a tag would otherwise make it another goat's.
-  if words[0].contains("--") or words[0].ends_with("-") { fail Mistake.drawing_in_tag(words[0]) }
-  if not is_tag(words[0]) { fail Mistake.bad_tag(words[0]) }
-  if is_all_zeros(words[0]) { fail Mistake.zero_tag(words[0]) }
-  Label { tag: words[0], name, continuation }
+  check_name(parts.name, parts.touches_arrow)
+  label = Label { tag: parse_tag(first_word), name: parts.name, continuation }
+  check_continuation(label)
+  label
 }
 
 // Returns the role that a line's corner gives its goat, if it has a corner, and the goat's label.
@@ -219,7 +254,7 @@ fn split_corner(text: Str, first: Char) -> (Role?, Str) {
   (dashes, label) =
     unicode.split_prefix_where(text[first.utf8_size()..], c => is_one_of(c, dash_chars))
 
-  // Without a dash, `has_branch` couldn't find this branch if its line break were lost.
+  // Without a dash, `has_corner` couldn't find this branch if its line break were lost.
   if dashes.is_empty() { fail Mistake.unknown_corner }
   (role, label)
 }
@@ -227,10 +262,11 @@ fn split_corner(text: Str, first: Char) -> (Role?, Str) {
 // Reads the part of a line that follows its bars.
 fn parse_node(text: Str, column: Int) -> Node? {
   (role, written) = split_corner(text, try text.char_list().first())
-  label = parse_label(written)
-  if mentions_chart(label.name) { fail Mistake.chart_in_name }
+  if has_corner(written) { fail Mistake.drawing_in_name }  // A line has only one branch.
 
-  forked = through_fork(written, label) else return Node { column, role, label }
+  parts = split_label(written)
+  label = parse_label(parts)
+  forked = parts.through_fork else return Node { column, role, label }
   if forked.contains("\t") { fail Mistake.tab_before_fork }
 
   label_column = column + text.char_count() - written.char_count()

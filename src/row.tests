@@ -107,6 +107,26 @@ test "an arrow may touch a name's +" {
   expect label_of("/-- A1 Grade A+{each("->", "-->", "→")} 2").continuation == "2"
 }
 
+test "a label is cut at its first arrow, of either kind" {
+  (first, second) = (each("->", "→"), each("->", "→"))
+  expect label_of("/-- A1 Bor {first} 2 {second} 3")
+    == Label { tag: "A1", name: "Bor", continuation: "2 -> 3" }
+}
+
+test "a dash after a + is only let off if it touches an arrow" {
+  expect parse("/-- A1 Grade A+-{each(" --> 2", "─→ 2", "")}") fails :fork_in_name
+}
+
+test "a label with several mistakes is refused for the first in a fixed order" {
+  expect parse("/-- Khar /- A-+ ->") fails :drawing_in_name
+  expect parse("/-- Khar A-+ ->") fails :no_chart_name
+  expect parse("/-- Khar A-+ |x") fails :fork_in_name
+  expect parse("/-- Khar |x chart") fails :drawing_in_name
+  expect parse("/-- Khar chart") fails :bad_tag("Khar")
+  expect parse("/-- ? chart -> 2") fails :unknown_goat_continues
+  expect parse("/-- A1 chart\t┤") fails :chart_in_name
+}
+
 test "a second branch on a line isn't read as a part of a tag, a name or a remark" {
   line = each("  /-- A4/-- A2", "A1/-- A2", "/- A4 Bor /- A2", "\\-- ? /- A3", "┌─ A4┌─ A2")
   expect parse(line) fails :drawing_in_name
