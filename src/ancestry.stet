@@ -1,4 +1,4 @@
-// Finds all of one goat's ancestors.
+// Finds all the ancestors of one goat, or of several.
 import ./merge { Id }
 import ./pedigree { Pedigree }
 
@@ -153,5 +153,79 @@ proof fn no_line_is_shorter(
 
   if family.goats[start].mother is some(mother) {
     no_line_is_shorter(found, family, mother, ancestor, steps - 1)
+  }
+}
+
+// Whether any of the goats is this one, or descends from it.
+pub spec fn is_behind(family: Pedigree, goats: [Id], ancestor: Id) -> Bool {
+  any goat in goats { family.descends_from(goat, ancestor) }
+}
+
+// Whether an ancestor is at most this many generations back from any of the goats.
+pub spec fn is_within(family: Pedigree, goats: [Id], ancestor: Id, steps: Int) -> Bool {
+  any goat in goats { family.descends_within(goat, ancestor, steps) }
+}
+
+// Whether these are just the goats and their ancestors, each with its distance from the nearest.
+pub spec fn are_nearest(nearest: Map<Id, Int>, family: Pedigree, goats: [Id]) -> Bool {
+  (every id: Id { nearest.has(id) == is_behind(family, goats, id) })
+    and every id, distance in nearest {
+      is_within(family, goats, id, distance) and not is_within(family, goats, id, distance - 1)
+    }
+}
+
+// Returns these goats and their ancestors, each with its distance from the nearest of the goats.
+pub fn nearest_distances(family: Pedigree, goats: [Id]) -> Map<Id, Int> {
+  claim are_nearest(result, family, goats)
+
+  var nearest = Map<Id, Int>()
+  for at, goat in goats {
+    invariant are_nearest(nearest, family, goats[..at])
+
+    spec before = nearest
+    of_goat = distances(family, goat)
+    keep_least(edit nearest, of_goat)
+    prove every id, distance in nearest {
+      not is_within(family, goats[..at + 1], id, distance - 1)
+    } by {
+      none_is_nearer(family, goats[..at], before, id, distance - 1)
+      none_is_nearer(family, [goat], of_goat, id, distance - 1)
+    }
+  }
+
+  nearest
+}
+
+fn keep_least(edit least: Map<Id, Int>, others: Map<Id, Int>) {
+  claim every id: Id {
+    least.get(id) == match ((old least).get(id), others.get(id)) {
+      (some(a), some(b)) => min(a, b)
+      (a, b) => a else b
+    }
+  }
+
+  for id, distance in others {
+    if least.get(id) is some(known) and known <= distance { continue }
+    least[id] = distance
+  }
+}
+
+pub proof fn none_is_nearer(
+  family: Pedigree,
+  goats: [Id],
+  nearest: Map<Id, Int>,
+  ancestor: Id,
+  steps: Int,
+) {
+  require are_nearest(nearest, family, goats)
+  require if nearest.get(ancestor) is some(distance) { steps < distance }
+  claim every goat in goats { not family.descends_within(goat, ancestor, steps) } by {
+    pedigree.a_line_is_within_any_longer_limit(
+      family,
+      goat,
+      ancestor,
+      steps,
+      (nearest.get(ancestor) else 0) - 1,
+    )
   }
 }

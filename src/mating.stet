@@ -1,6 +1,7 @@
 // Assesses a proposed breeding pair.
 import ./ancestry
 import ./fraction { Fraction, is_same }
+import ./gaps { Gap }
 import ./herd { Herd }
 import ./kinship
 import ./merge { Id }
@@ -11,11 +12,6 @@ import ./row { Role }
 // An ancestor of both goats, and how many generations back it is from each. It may be one of the
 // pair, if the other descends from it.
 pub data Shared { goat: Id, from_buck: Int, from_doe: Int }
-
-pub type Side = buck | doe | both
-
-// A goat with a parent that no chart records, which is assumed to be related to nobody.
-pub data Gap { goat: Id, no_father: Bool, no_mother: Bool, side: Side, distance: Int }
 
 // Both lists have the nearest goats first, since those matter most.
 pub data Assessment {
@@ -35,7 +31,7 @@ pub spec fn Assessment.is_right_for(self, family: Pedigree) -> Bool {
     and @doe < family.goats.size
     and is_same(@coefficient.value(), kinship.kinship(family, @buck, @doe))
     and are_the_shared_ancestors(@shared, family, @buck, @doe)
-    and are_the_gaps(@gaps, family, @buck, @doe)
+    and gaps.are_the_gaps(@gaps, family, [@buck], [@doe])
 }
 
 // Whether the list has each shared ancestor once and nobody else, with the right distances.
@@ -57,40 +53,6 @@ pub spec fn is_nearest_shared_first(list: [Shared]) -> Bool {
   every i in 1..list.size {
     list[i - 1].from_buck + list[i - 1].from_doe <= list[i].from_buck + list[i].from_doe
   }
-}
-
-// Whether the list has, once each, just the goats in the pair's ancestry that lack a parent.
-pub spec fn are_the_gaps(list: [Gap], family: Pedigree, buck: Id, doe: Id) -> Bool {
-  (every id in 0..family.goats.size {
-    list.any(gap => gap.goat == id)
-      == ((family.descends_from(buck, id) or family.descends_from(doe, id))
-        and (family.goats[id].father is none or family.goats[id].mother is none))
-  })
-    and (every gap in list {
-      is_accurate(gap, family) and is_placed(gap, family, buck, doe)
-    })
-    and list.all_distinct(gap => gap.goat)
-    and is_nearest_gap_first(list)
-}
-
-pub spec fn is_nearest_gap_first(list: [Gap]) -> Bool {
-  every i in 1..list.size { list[i - 1].distance <= list[i].distance }
-}
-
-pub spec fn is_accurate(gap: Gap, family: Pedigree) -> Bool {
-  gap.goat < family.goats.size
-    and gap.no_father == (family.goats[gap.goat].father is none)
-    and gap.no_mother == (family.goats[gap.goat].mother is none)
-}
-
-// Whether a gap has the right side, and its distance from the nearer of the pair.
-pub spec fn is_placed(gap: Gap, family: Pedigree, buck: Id, doe: Id) -> Bool {
-  (gap.side is :buck | :both) == family.descends_from(buck, gap.goat)
-    and (gap.side is :doe | :both) == family.descends_from(doe, gap.goat)
-    and (family.descends_within(buck, gap.goat, gap.distance)
-      or family.descends_within(doe, gap.goat, gap.distance))
-    and not family.descends_within(buck, gap.goat, gap.distance - 1)
-    and not family.descends_within(doe, gap.goat, gap.distance - 1)
 }
 
 pub data BadPair { message: Text }
@@ -146,30 +108,13 @@ pub fn assess(family: Pedigree, buck: Id, doe: Id) -> Assessment {
   of_doe = ancestry.distances(family, doe)
   coefficient = kinship.inbreeding(family, buck, doe)
   shared = find_shared(of_buck, of_doe)
-  gaps = find_gaps(family, of_buck, of_doe)
+  found = gaps.find(family, of_buck, of_doe, proof_only([buck]), proof_only([doe]))
   prove every id, _ in of_buck { id < family.goats.size } by {
     pedigree.ancestors_are_earlier(family, buck, id)
   }
 
-  prove every gap in gaps { is_placed(gap, family, buck, doe) } by {
-    pedigree.a_line_is_within_any_longer_limit(
-      family,
-      buck,
-      gap.goat,
-      gap.distance - 1,
-      (of_buck.get(gap.goat) else gap.distance) - 1,
-    )
-    pedigree.a_line_is_within_any_longer_limit(
-      family,
-      doe,
-      gap.goat,
-      gap.distance - 1,
-      (of_doe.get(gap.goat) else gap.distance) - 1,
-    )
-  }
-
   proof pedigree.some_ancestor_has_no_father(family, buck)
-  Assessment { buck, doe, coefficient, shared, gaps }
+  Assessment { buck, doe, coefficient, shared, gaps: found }
 }
 
 fn find_shared(of_buck: Map<Id, Int>, of_doe: Map<Id, Int>) -> List<Shared> {
@@ -190,59 +135,5 @@ fn find_shared(of_buck: Map<Id, Int>, of_doe: Map<Id, Int>) -> List<Shared> {
   }
 
   found.sort_by(shared => (shared.from_buck + shared.from_doe, shared.goat))
-  found
-}
-
-spec fn is_gap(family: Pedigree, of_buck: Map<Id, Int>, of_doe: Map<Id, Int>, id: Id) -> Bool {
-  id < family.goats.size
-    and (of_buck.has(id) or of_doe.has(id))
-    and (family.goats[id].father is none or family.goats[id].mother is none)
-}
-
-spec fn is_placed_by(gap: Gap, of_buck: Map<Id, Int>, of_doe: Map<Id, Int>) -> Bool {
-  match (of_buck.get(gap.goat), of_doe.get(gap.goat)) {
-    (none, none) => false
-    (some(steps), none) => gap.side is :buck and gap.distance == steps
-    (none, some(steps)) => gap.side is :doe and gap.distance == steps
-    (some(a), some(b)) => gap.side is :both and gap.distance == min(a, b)
-  }
-}
-
-fn find_gaps(family: Pedigree, of_buck: Map<Id, Int>, of_doe: Map<Id, Int>) -> List<Gap> {
-  claim every id in 0..family.goats.size {
-    if is_gap(family, of_buck, of_doe, id) { result.any(gap => gap.goat == id) }
-  }
-
-  claim every gap in result {
-    is_accurate(gap, family)
-      and is_gap(family, of_buck, of_doe, gap.goat)
-      and is_placed_by(gap, of_buck, of_doe)
-  }
-
-  claim result.all_distinct(gap => gap.goat)
-  claim is_nearest_gap_first(result)
-
-  var found = List<Gap>()
-  for id, goat in family.goats {
-    invariant found.all_distinct(gap => gap.goat) and every gap in found { gap.goat < id }
-
-    if goat.father is not none and goat.mother is not none { continue }
-    (side, distance) = match (of_buck.get(id), of_doe.get(id)) {
-      (none, none) => continue
-      (some(from_buck), none) => (Side.buck, from_buck)
-      (none, some(from_doe)) => (Side.doe, from_doe)
-      (some(from_buck), some(from_doe)) => (Side.both, min(from_buck, from_doe))
-    }
-
-    found.push(Gap {
-      goat: id,
-      no_father: goat.father is none,
-      no_mother: goat.mother is none,
-      side,
-      distance,
-    })
-  }
-
-  found.sort_by(gap => gap.distance)
   found
 }

@@ -2,6 +2,7 @@
 import big { Nat }
 import ./ancestry
 import ./fraction { Fraction }
+import ./gaps { Gap }
 import ./kinship
 import ./merge { Id }
 import ./pedigree { Pedigree }
@@ -9,11 +10,8 @@ import ./rational { Rational }
 import ./season { Season }
 import ./sharing { Flock }
 
-// A goat with a parent that no chart records, and how far back it is from the nearest listed goat.
-pub data Unknown { goat: Id, distance: Int }
-
 // The flock and the choices have the does and the bucks in the season's order.
-pub data SeasonPlan { season: Season, flock: Flock, choices: List<Size>, unknowns: List<Unknown> }
+pub data SeasonPlan { season: Season, flock: Flock, choices: List<Size>, gaps: List<Gap> }
 
 pub spec fn SeasonPlan.is_right_for(self, family: Pedigree) -> Bool {
   bucks = @season.bucks.map(buck => buck.goat)
@@ -23,27 +21,7 @@ pub spec fn SeasonPlan.is_right_for(self, family: Pedigree) -> Bool {
     and @flock.kept_with == @season.does.map(doe => doe.kept_with)
     and kinship.is_table_of(@flock.coefficients, family, bucks, does)
     and @flock.is_best(@choices)
-    and are_the_unknowns(@unknowns, family, bucks + does)
-}
-
-// Whether the list has, once each, just the goats in these goats' ancestry that lack a parent.
-pub spec fn are_the_unknowns(list: [Unknown], family: Pedigree, goats: [Id]) -> Bool {
-  (every id in 0..family.goats.size {
-    list.any(unknown => unknown.goat == id)
-      == ((any goat in goats { family.descends_from(goat, id) })
-        and (family.goats[id].father is none or family.goats[id].mother is none))
-  })
-    and (every unknown in list {
-      unknown.goat < family.goats.size and is_nearest(family, goats, unknown.goat, unknown.distance)
-    })
-    and list.all_distinct(unknown => unknown.goat)
-    and every i in 1..list.size { list[i - 1].distance <= list[i].distance }
-}
-
-// Whether an ancestor is just this far back from the nearest of the goats.
-pub spec fn is_nearest(family: Pedigree, goats: [Id], ancestor: Id, distance: Int) -> Bool {
-  (any goat in goats { family.descends_within(goat, ancestor, distance) })
-    and every goat in goats { not family.descends_within(goat, ancestor, distance - 1) }
+    and gaps.are_the_gaps(@gaps, family, bucks, does)
 }
 
 pub fn plan(family: Pedigree, take listed: Season) -> SeasonPlan {
@@ -67,79 +45,10 @@ pub fn plan(family: Pedigree, take listed: Season) -> SeasonPlan {
   }
 
   choices = flock.best_choices()
-  unknowns = find_unknowns(family, bucks + does)
-  SeasonPlan { season: listed, flock, choices, unknowns }
-}
-
-// Returns these goats and their ancestors, each with its distance from the nearest of the goats.
-fn nearest_distances(family: Pedigree, goats: [Id]) -> Map<Id, Int> {
-  claim are_nearest(result, family, goats)
-
-  var nearest = Map<Id, Int>()
-  for at, goat in goats {
-    invariant are_nearest(nearest, family, goats[..at])
-
-    spec before = nearest
-    of_goat = ancestry.distances(family, goat)
-    keep_least(edit nearest, of_goat)
-    prove every id, distance in nearest { is_nearest(family, goats[..at + 1], id, distance) } by {
-      pedigree.a_line_is_within_any_longer_limit(
-        family,
-        goat,
-        id,
-        distance - 1,
-        (of_goat.get(id) else distance) - 1,
-      )
-      prove every other in goats[..at] { not family.descends_within(other, id, distance - 1) } by {
-        pedigree.a_line_is_within_any_longer_limit(
-          family,
-          other,
-          id,
-          distance - 1,
-          (before.get(id) else distance) - 1,
-        )
-      }
-    }
-  }
-
-  nearest
-}
-
-spec fn are_nearest(nearest: Map<Id, Int>, family: Pedigree, goats: [Id]) -> Bool {
-  (every id: Id {
-    nearest.has(id) == any goat in goats { family.descends_from(goat, id) }
-  }) and every id, distance in nearest { is_nearest(family, goats, id, distance) }
-}
-
-fn keep_least(edit least: Map<Id, Int>, others: Map<Id, Int>) {
-  claim every id: Id {
-    least.get(id) == match ((old least).get(id), others.get(id)) {
-      (some(a), some(b)) => min(a, b)
-      (a, b) => a else b
-    }
-  }
-
-  for id, distance in others {
-    if least.get(id) is some(known) and known <= distance { continue }
-    least[id] = distance
-  }
-}
-
-fn find_unknowns(family: Pedigree, goats: [Id]) -> List<Unknown> {
-  claim are_the_unknowns(result, family, goats)
-
-  nearest = nearest_distances(family, goats)
-  var found = List<Unknown>()
-  for id, goat in family.goats {
-    invariant found.all_distinct(unknown => unknown.goat)
-      and every unknown in found { unknown.goat < id }
-
-    if goat.father is not none and goat.mother is not none { continue }
-    if nearest.get(id) is some(distance) { found.push(Unknown { goat: id, distance }) }
-  }
-
-  found.sort_by(unknown => unknown.distance)
-  found
+  of_bucks = ancestry.nearest_distances(family, bucks)
+  of_does = ancestry.nearest_distances(family, does)
+  found = gaps.find(family, of_bucks, of_does, proof_only(bucks), proof_only(does))
+  SeasonPlan { season: listed, flock, choices, gaps: found }
 }
 
 // Returns the coefficients of the does that are placed.

@@ -39,11 +39,11 @@ test "the least related buck is the earliest on a tie" {
   expect plan_for([0, 6, 4], [5]).least_related(0) == 1
 }
 
-test "unknown parents come by their distance from the nearest listed goat, placed or not" {
-  expect plan_for([2], [5, 1]).unknowns == [
-    Unknown { goat: 1, distance: 0 },
-    Unknown { goat: 0, distance: 1 },
-    Unknown { goat: 3, distance: 1 },
+test "the gaps come by their distance from the nearest listed goat, placed or not" {
+  expect plan_for([2], [5, 1]).gaps == [
+    Gap { goat: 1, no_father: true, no_mother: true, side: :both, distance: 0 },
+    Gap { goat: 0, no_father: true, no_mother: true, side: :both, distance: 1 },
+    Gap { goat: 3, no_father: false, no_mother: true, side: :doe, distance: 1 },
   ]
 }
 

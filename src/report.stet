@@ -1,9 +1,10 @@
 // Words the results for people.
 import unicode
+import ./gaps { Gap, Side }
 import ./herd { Herd }
-import ./mating { Assessment, Gap, Shared, Side }
+import ./mating { Assessment, Shared }
 import ./merge { Id }
-import ./planning { SeasonPlan, Unknown }
+import ./planning { SeasonPlan }
 import ./rational { Rational }
 import ./season
 import ./warnings
@@ -81,24 +82,23 @@ table side_name(side: Side) -> Str {
   :both => "both"
 }
 
-fn gap_row(goats: Herd, gap: Gap) -> List<Text> {
-  [
+fn gap_row(goats: Herd, gap: Gap, shows_side: Bool) -> List<Text> {
+  var row: List<Text> = [
     goats.tag(gap.goat),
     goats.name(gap.goat),
     unknown_parents(gap.no_father, gap.no_mother),
-    side_name(gap.side),
-    "{goats.mentions(gap.goat)[0].place}",
   ]
+  if shows_side { row.push(side_name(gap.side)) }
+  row.push("{goats.mentions(gap.goat)[0].place}")
+  row
 }
 
-const assumptions_heading =
+fn gap_table(goats: Herd, found: [Gap], shows_side: Bool) -> Text {
+  var headings: List<Str> = ["Tag", "Name", "Unknown"]
+  if shows_side { headings.push("Side") }
+  headings.push("Drawn at")
   "These goats' unknown parents were treated as unrelated, so the true coefficient may be higher:\n"
-
-fn assumptions(goats: Herd, gaps: [Gap]) -> Text {
-  assumptions_heading + format_table(
-    ["Tag", "Name", "Unknown", "Side", "Drawn at"],
-    gaps.map(gap => gap_row(goats, gap)),
-  )
+    + format_table(headings, found.map(gap => gap_row(goats, gap, shows_side)))
 }
 
 pub fn assessment(goats: Herd, pair: Assessment) -> Text {
@@ -110,7 +110,7 @@ pub fn assessment(goats: Herd, pair: Assessment) -> Text {
     + "Inbreeding coefficient of their kids: {pair.coefficient} ({pair.coefficient.percentage()})\n"
     + tags_to_check(goats)
     + "\n{shared_ancestors(goats, pair.shared)}"
-    + "\n{assumptions(goats, pair.gaps)}"
+    + "\n{gap_table(goats, pair.gaps, shows_side: true)}"
 }
 
 fn with_percentage(chance: Rational) -> Text { "{chance} ({chance.percentage()})" }
@@ -167,28 +167,16 @@ fn buck_loads(goats: Herd, plan: SeasonPlan) -> Text {
   table_if_any(["Buck", "Does"], rows)
 }
 
-fn unknown_row(goats: Herd, unknown: Unknown) -> List<Text> {
-  goat = goats.pedigree.goats[unknown.goat]
-  [
-    goat.tag,
-    goats.name(unknown.goat),
-    unknown_parents(goat.father is none, goat.mother is none),
-    "{goats.mentions(unknown.goat)[0].place}",
-  ]
-}
-
 pub fn season_plan(goats: Herd, plan: SeasonPlan) -> Text {
   proved require plan.is_right_for(goats.pedigree)
   proved require season.can_breed(goats, plan.season.bucks, plan.season.does)
 
   placed = plan.placed()
   average = planning.average(placed).map(value => "Average coefficient: {with_percentage(value)}\n")
-  unknowns = plan.unknowns.map(unknown => unknown_row(goats, unknown))
   "Does placed: {placed.size} of {plan.choices.size}\n{average else ""}"
     + tags_to_check(goats)
     + placed_does(goats, plan)
     + other_does(goats, plan)
     + buck_loads(goats, plan)
-    + "\n{assumptions_heading}"
-    + format_table(["Tag", "Name", "Unknown", "Drawn at"], unknowns)
+    + "\n{gap_table(goats, plan.gaps, shows_side: false)}"
 }
