@@ -4,7 +4,8 @@
 // option has a price, which is just high enough that no doe would rather have it than her own.
 // Those prices show that no other choices cost less, and they're checked at the end.
 import big { Integer, Nat }
-import ./ties { Quota, Ties, count_of, is_as_early }
+import ./tally { count_of, is_full }
+import ./ties { Quota, Ties, is_as_early }
 
 // `costs` has a row for each doe, with none for an option that she can't have. `capacities` says
 // how many does each option can take.
@@ -40,11 +41,8 @@ pub spec fn Market.is_as_good(self, a: [Size], b: [Size]) -> Bool {
 // Each doe's option, and each option's price.
 data Solution { choices: List<Size>, prices: List<Integer> }
 
-// The cheapest known way to bring one more doe to an option: `doe` moves there, and if she leaves
-// another option, that one's own chain fills her place.
-data Chain { cost: Integer, doe: Size }
-
-// What it adds to the total if a doe leaves her option for a certain other one.
+// A doe goes to an option, which adds `cost` to the total. If she leaves a full one, another move
+// fills her place. Such a chain is known by its last move, whose cost is that of the whole chain.
 data Move { cost: Integer, doe: Size }
 
 fn is_cheaper(a: Move, b: Move) -> Bool { a.cost.compare(b.cost) < 0 }
@@ -71,7 +69,7 @@ fn Market.cost(self, doe: Size, option: Size) -> read Integer {
 }
 
 fn Search.has_room(self, market: Market, option: Size) -> Bool {
-  not ties.is_full(@taken[option], market.capacities[option])
+  not is_full(@taken[option], market.capacities[option])
 }
 
 // Tries the cheapest move from a full option to each that's still open, once it has cost `so_far`
@@ -81,7 +79,7 @@ fn Search.try_moves(
   full: Size,
   so_far: Integer,
   is_settled: [Bool],
-  edit chains: [Chain?],
+  edit chains: [Move?],
 ) {
   for option, edit moves in @moves[full] {
     if is_settled[option] { continue }
@@ -91,7 +89,7 @@ fn Search.try_moves(
     cheapest = moves.peek() else continue
     cost = so_far.add(cheapest.cost)
     if chains[option] is some(best) and best.cost.compare(cost) <= 0 { continue }
-    chains[option] = Chain { cost, doe: cheapest.doe }
+    chains[option] = Move { cost, doe: cheapest.doe }
   }
 }
 
@@ -100,7 +98,7 @@ fn Search.try_moves(
 fn Search.nearest_open(
   self,
   market: Market,
-  chains: [Chain?],
+  chains: [Move?],
   is_settled: [Bool],
 ) -> (Size, Integer) {
   var nearest: (Size, Integer)? = none
@@ -122,7 +120,7 @@ fn Search.nearest_open(
 // This is Dijkstra's search, over the options. With the prices counted in, no move saves anything.
 fn Search.add_doe(edit self, market: Market) {
   doe = @choices.size
-  var chains = market.costs[doe].map(offer => offer.map(cost => Chain { cost, doe }))
+  var chains = market.costs[doe].map(offer => offer.map(cost => Move { cost, doe }))
   var is_settled = List.filled(@prices.size, false)
   loop {
     (option, cost) = @nearest_open(market, chains, is_settled)
@@ -141,7 +139,7 @@ fn Search.add_doe(edit self, market: Market) {
 }
 
 // Makes a chain's moves, from the option with room back to the new doe.
-fn Search.move_along(edit self, market: Market, chains: [Chain?], end: Size) {
+fn Search.move_along(edit self, market: Market, chains: [Move?], end: Size) {
   @taken[end] += 1
   var option = end
   loop {

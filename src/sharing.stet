@@ -5,7 +5,8 @@ import big { Integer, Nat, power }
 import ./assignment { Market, cost_in }
 import ./fraction { Fraction, Ratio, is_at_most, is_same, plus }
 import ./rational { Rational }
-import ./ties { count_of, is_as_early }
+import ./tally { count_of }
+import ./ties { is_as_early }
 
 // `coefficients` has a row for each doe, and a column for each buck's capacity. `kept_with` has,
 // for each doe, the position of the buck that she has to have, if there is one.
@@ -44,7 +45,7 @@ pub spec fn Flock.may_have(self, doe: Int, choice: Int) -> Bool {
     return false
   }
 
-  choice == @capacities.size
+  choice == @no_buck()
     or (0 <= choice < @capacities.size and is_at_most(@coefficient(doe, choice), @limit.value()))
 }
 
@@ -66,7 +67,7 @@ pub spec fn Flock.sum(self, choices: [Size], does: Int) -> Ratio {
 
 // The three rules: the fewest does left out, then the lowest sum, and then the earliest bucks.
 pub spec fn Flock.is_as_good(self, a: [Size], b: [Size]) -> Bool {
-  (left_by_a, left_by_b) = (count_of(a, @capacities.size), count_of(b, @capacities.size))
+  (left_by_a, left_by_b) = (count_of(a, @no_buck()), count_of(b, @no_buck()))
   if left_by_a != left_by_b { return left_by_a < left_by_b }
   (sum_of_a, sum_of_b) = (@sum(a, a.size), @sum(b, b.size))
   if not is_same(sum_of_a, sum_of_b) { return is_at_most(sum_of_a, sum_of_b) }
@@ -114,7 +115,7 @@ spec fn Flock.units(self, halvings: Size, doe: Int, choice: Int) -> Int {
 }
 
 spec fn Flock.cost(self, halvings: Size, doe: Int, choice: Int) -> Int {
-  if choice == @capacities.size {
+  if choice == @no_buck() {
     (@coefficients.size + 1) * power(2, halvings)
   } else {
     @units(halvings, doe, choice)
@@ -143,7 +144,7 @@ spec fn Flock.has_market(self, halvings: Size, market: Market) -> Bool {
     and (every buck in 0..@capacities.size {
       market.capacities[buck].value() == @capacities[buck].value()
     })
-    and market.capacities[@capacities.size].value() == @coefficients.size
+    and market.capacities[@no_buck()].value() == @coefficients.size
 }
 
 // Folds the first two rules into one cost, in which leaving a doe out outweighs any sum of

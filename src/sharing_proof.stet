@@ -54,7 +54,7 @@ proof fn a_total_has_two_parts(
 ) {
   require flock.has_market(halvings, market), flock.allows(choices), 0 <= does <= choices.size
   claim market.total(choices, does)
-    == count_of(choices[..does], flock.capacities.size) * ((choices.size + 1) * power(2, halvings))
+    == count_of(choices[..does], flock.no_buck()) * ((choices.size + 1) * power(2, halvings))
       + flock.sum_in_units(halvings, choices, does)
   decreases does
 
@@ -75,7 +75,7 @@ proof fn cheaper_is_better(flock: Flock, halvings: Size, market: Market, a: [Siz
   require market.is_as_good(a, b)
   claim flock.is_as_good(a, b)
 
-  (does, bucks) = (a.size, flock.capacities.size)
+  does = a.size
   (units_a, units_b) =
     (flock.sum_in_units(halvings, a, does), flock.sum_in_units(halvings, b, does))
 
@@ -85,9 +85,9 @@ proof fn cheaper_is_better(flock: Flock, halvings: Size, market: Market, a: [Siz
   the_sum_is_exact(flock, halvings, a, does)
   the_sum_is_exact(flock, halvings, b, does)
   the_high_part_decides(
-    count_of(a, bucks),
+    count_of(a, flock.no_buck()),
     units_a,
-    count_of(b, bucks),
+    count_of(b, flock.no_buck()),
     units_b,
     (does + 1) * power(2, halvings),
   )

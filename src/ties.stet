@@ -6,16 +6,13 @@
 part ties_proof
 
 import big { Nat }
+import ./tally { count_of, is_full }
 
 // An option takes up to `capacity` does, or just that many if it has to be filled.
 pub data Quota { capacity: Nat, must_fill: Bool }
 
 // `options` has those that each doe may have, in order.
 pub data Ties { options: List<List<Size>>, quotas: List<Quota> }
-
-pub spec fn count_of(choices: [Size], option: Int) -> Int {
-  choices.count(choice => choice == option)
-}
 
 pub spec fn Quota.allows(self, taken: Int) -> Bool {
   taken == @capacity.value() or (taken < @capacity.value() and not @must_fill)
@@ -35,28 +32,28 @@ pub spec fn is_as_early(a: [Size], b: [Size]) -> Bool {
   }
 }
 
-pub fn is_full(taken: Size, capacity: Nat) -> Bool {
-  claim result == (taken == capacity.value())
-
-  capacity.to_u64() == u64(taken)
-}
-
 // Each doe's option, and for each option, how many does it has and which of them may still move.
-data Draft { choices: List<Size>, taken: List<Size>, movable: List<Set<Size>> }
+data Arrangement { choices: List<Size>, taken: List<Size>, movable: List<Set<Size>> }
 
 // How an extra doe is passed on to an option: `doe` moves there from the option `from`. If there's
 // no `doe`, `from` has room for one more, and this option makes do with one fewer.
 data Step { from: Size, doe: Size? }
 
-fn Draft.new(take choices: List<Size>, options: Size) -> Draft {
+fn Arrangement.new(take choices: List<Size>, options: Size) -> Arrangement {
   var movable = List.filled(options, Set<Size>())
   for doe, choice in choices { movable[choice].add(doe) }
-  Draft { choices, taken: movable.map(does => does.size), movable }
+  Arrangement { choices, taken: movable.map(does => does.size), movable }
 }
 
 // Gives a step to each new option that an extra doe at `start` can be passed on to, until `goal`
 // has one. Returns those options, after `start`.
-fn Draft.explore(self, ties: Ties, start: Size, goal: Size, edit steps: [Step?]) -> List<Size> {
+fn Arrangement.explore(
+  self,
+  ties: Ties,
+  start: Size,
+  goal: Size,
+  edit steps: [Step?],
+) -> List<Size> {
   var reached: List<Size> = [start], explored = 0, has_found_room = false
   while explored < reached.size and steps[goal] is none {
     from = reached[explored]
@@ -88,7 +85,7 @@ fn reach(options: [Size], step: Step, edit steps: [Step?], edit reached: List<Si
 }
 
 // Makes the moves of the steps that lead around from an option and back to it.
-fn Draft.move_around(edit self, steps: [Step?], end: Size) {
+fn Arrangement.move_around(edit self, steps: [Step?], end: Size) {
   var option = end
   loop {
     step = steps[option] else panic("a step comes from an option that has one")
@@ -107,7 +104,7 @@ fn Draft.move_around(edit self, steps: [Step?], end: Size) {
 
 // Gives a doe the earliest option from which moves lead around to the place that she leaves, and
 // keeps her there. Returns which options are in her dead end.
-fn Draft.settle(edit self, ties: Ties, doe: Size) -> List<Bool> {
+fn Arrangement.settle(edit self, ties: Ties, doe: Size) -> List<Bool> {
   own = @choices[doe]
   var steps = List<Step?>.filled(ties.quotas.size, none)
   var dead_end = List.filled(ties.quotas.size, false)
@@ -186,10 +183,10 @@ pub fn Ties.earliest(self, take start: List<Size>) -> List<Size> {
     if @allows(other) { is_as_early(result, other) }
   }
 
-  var draft = Draft(start, @quotas.size), dead_ends = List<List<Bool>>()
-  for doe in 0..@options.size { dead_ends.push(draft.settle(self, doe)) }
+  var arrangement = Arrangement(start, @quotas.size), dead_ends = List<List<Bool>>()
+  for doe in 0..@options.size { dead_ends.push(arrangement.settle(self, doe)) }
 
-  choices = take draft.choices
+  choices = take arrangement.choices
   taken = List.filled_by(@quotas.size, option => Size(choices.count(choice => choice == option)))
   if choices.size != @options.size { panic("each doe has a choice") }
   for doe, inside in dead_ends {
