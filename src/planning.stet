@@ -1,4 +1,15 @@
-// Plans a breeding season.
+// Plans a breeding season. Plans are ranked by three rules: the most does placed, then the lowest
+// sum of coefficients, and then the earliest bucks for the earliest does. Four modules find the
+// best one, and each calls the next:
+//
+// - planning works out every pair's coefficient, and gives them to sharing as a Flock.
+// - sharing turns the flock into a Market, whose options are the bucks and then no buck. An
+//   option's cost stands for the first two rules.
+// - assignment finds the cheapest way to give each doe an option.
+// - ties applies the third rule, to all the ways that are just as cheap.
+//
+// The searches in the last two aren't proved. Each one's answer is checked on every call, and it's
+// proved that an answer which passes is the best.
 import big { Nat }
 import ./ancestry
 import ./fraction { Fraction }

@@ -1,4 +1,5 @@
-// Shares out the does among the bucks, by the three rules that rank plans.
+// Shares out the does among the bucks, by the three rules that rank plans. It hands that job to a
+// market, in which each buck is an option, and no buck is the last.
 part sharing_proof
 
 import big { Integer, Nat, power }
@@ -18,7 +19,11 @@ pub data Flock {
 }
 
 // A doe's choice is her buck's position, or this, which comes after all the bucks.
-pub fn Flock.no_buck(self) -> Size { @capacities.size }
+pub fn Flock.no_buck(self) -> Size {
+  claim result == @capacities.size  // The specs below rely on this.
+
+  @capacities.size
+}
 
 pub spec fn Flock.is_complete(self) -> Bool {
   @kept_with.size == @coefficients.size

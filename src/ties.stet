@@ -1,5 +1,5 @@
 // Of the choices that tie on cost, finds those that give the first doe the earliest option, then
-// the second doe, and so on.
+// the second doe, and so on. As in a market, an option is one of the bucks, or no buck.
 //
 // Each doe in turn takes the earliest option that later does can make room in, and then stays
 // there. The earlier ones that she can't have form a dead end, and those are checked at the end.
