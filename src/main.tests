@@ -1,20 +1,10 @@
 // These tests run the real main on a simulated machine.
 import random
 import server/scenarios { CommandResult, run_command, start_command, write_file }
-import ./drawing { Drawing, Style, draw }
+import ./commands { bat, expect_plan, in_empty_folder, with_examples, write_charts }
+import ./drawing { Style, draw }
 import ./families { Plan, family_from }
 import ./plain_reports { Listed, check_report, denominator, pair_report, plan_report }
-
-const bat: [u8] = embed "../examples/bat.txt"
-const oyun: [u8] = embed "../examples/oyun.txt"
-
-fn with_examples(scene: fn()) {
-  scenarios.run(main, autostart: false, () => {
-    write_file("bat.txt", bat)
-    write_file("oyun.txt", oyun)
-    scene()
-  })
-}
 
 test "check lists the merged goats" with scenarios {
   stdout = """
@@ -71,7 +61,7 @@ test "a file with a byte-order mark, CR LF and a form feed is read, and just onc
     B1         mother        doe's  herd.txt:3
 
     """
-  scenarios.run(main, autostart: false, () => {
+  in_empty_folder(() => {
     write_file("herd.txt", "\u{feff}Chart 1\r\n  /-- A1 Bor\r\nB1\r\n\u{c}\r\nC1\r\n")
     expect run_command("pair A1 B1 herd.txt ./herd.txt") == CommandResult { stdout }
   })
@@ -125,7 +115,7 @@ test "a coefficient of 0 comes with its assumptions too" with scenarios {
     A3         both parents  doe's   f:6
 
     """
-  with_examples(() => {
+  in_empty_folder(() => {
     write_file("f", "/-- ? Khar\nA1\n\n/-- ? Khar\nA2\n\\-- A3\n")
     expect run_command("pair A1 A2 f") == CommandResult { stdout }
   })
@@ -153,7 +143,7 @@ test "an ancestor is named by how far back it is, even if it's one of the pair" 
     A3         mother        doe's  f:4
 
     """
-  with_examples(() => {
+  in_empty_folder(() => {
     write_file("f", "    /-- A6\n   /-- A5\n  /-- A4\n /-- A3\n/-- A2\nA1\n")
     expect run_command("pair A4 A1 f") == CommandResult { stdout }
   })
@@ -201,23 +191,17 @@ test "an inbred shared ancestor counts for more, though his chart is in another 
     S2          both parents  both    oyun.txt:4
 
     """
-  scenarios.run(main, autostart: false, () => {
+  in_empty_folder(() => {
     write_file("bat.txt", start)
     write_file("oyun.txt", continued)
     expect run_command("pair A1 B1 bat.txt oyun.txt") == CommandResult { stdout }
   })
 }
 
-// Writes the files, and returns their names as they're given on a command line.
-fn write_charts(drawn: Drawing) -> Text {
-  for file in drawn.files { write_file(file.name, file.text) }
-  drawn.files.map(file => file.name).join(" ")
-}
-
 test "check prints a generated family" (plan: Plan, style: Style) with scenarios {
   family = family_from(plan)
   drawn = draw(family, style)
-  scenarios.run(main, autostart: false, () => {
+  in_empty_folder(() => {
     expect run_command("check {write_charts(drawn)}")
       == CommandResult { stdout: check_report(family, drawn) }
   })
@@ -236,17 +220,18 @@ test "pair prints the assessment of any buck and doe in a generated family" (
   (bucks, does) = ((family.size + 1) / 2, family.size / 2)
   buck = 2 * (bucks - 1 - Int(a) % bucks)
   doe = 2 * (does - 1 - Int(b) % does) + 1
-  scenarios.run(main, autostart: false, () => {
+  in_empty_folder(() => {
     expect run_command("pair G{buck} G{doe} {write_charts(drawn)}")
       == CommandResult { stdout: pair_report(family, drawn, buck, doe) }
   })
 }
 
-test "both reports warn of a tag that may be mistyped" with scenarios {
+test "every command warns of a tag that may be mistyped" with scenarios {
   warning = "f:1: MN101 looks like MN-101 at bat.txt:3, but they count as two goats"
   with_examples(() => {
     write_file("f", "/-- MN101\nMN-400\n")
-    run = run_command("{each("check", "pair MN-301 MN-400")} bat.txt f")
+    write_file("season", "limit 0%\nbuck MN-301 1\ndoe MN-400\n")
+    run = run_command("{each("check", "pair MN-301 MN-400", "plan season")} bat.txt f")
     expect run.exit_code == 0 and run.stdout.contains("\n\nCheck these tags:\n{warning}\n")
   })
 }
@@ -269,7 +254,7 @@ test "tags look alike with І, Һ, Ѕ or Ј, and with L in either case" with sce
     alike.txt:11: һѕј-4 looks like HSJ-4 at alike.txt:9 (they differ in Cyrillic and Latin letters), but they count as two goats
 
     """
-  with_examples(() => {
+  in_empty_folder(() => {
     write_file("alike.txt", "BI-7\n\nВІ-7\n\nAL-101\n\nal-1O1\n\nHSJ-4\n\nһѕј-4\n")
     expect run_command("check alike.txt") == CommandResult { stdout }
   })
@@ -294,7 +279,7 @@ test "a tag that's only in a name gets a warning, and isn't read as that goat" w
     S1   Bor    both parents  doe's   doubt.txt:4
 
     """
-  with_examples(() => {
+  in_empty_folder(() => {
     write_file("doubt.txt", "  /-- S2 or S1\nA1\n\n  /-- S1 Bor\nB1\n")
     expect run_command("pair A1 B1 doubt.txt") == CommandResult { stdout }
   })
@@ -316,7 +301,7 @@ test "tags that look alike are warned of before tags in names, which may end in 
     tags.txt:6: MN-010 is only in a name or remark here, so it isn't read as that goat
 
     """
-  scenarios.run(main, autostart: false, () => {
+  in_empty_folder(() => {
     write_file("tags.txt", "  /-- ? maybe 17.\nMN-010\n\n17.\n\nmn10 twin of (MN-010)\n")
     expect run_command("check tags.txt") == CommandResult { stdout }
   })
@@ -324,7 +309,7 @@ test "tags that look alike are warned of before tags in names, which may end in 
 
 test "every command warns of a tag that isn't first on its line" with scenarios {
   warning = "f:1: S1 is only in a name or remark here, so it isn't read as that goat"
-  with_examples(() => {
+  in_empty_folder(() => {
     write_file("f", "/-- {each("S2 or S1", "? S1 Bor", "1. S1 Bor")}\nA1\n\n/-- S1\nB1\n")
     write_file("season", "limit 0%\nbuck A1 1\ndoe B1\n")
     run = run_command("{each("check", "pair A1 B1", "plan season")} f")
@@ -355,7 +340,7 @@ test "a pair that can't breed is refused with 2" with scenarios {
 test "a mother can't be the buck, even if her kid is no relation of the doe" with scenarios {
   stderr = "pedigree: M1 is a mother at herd.txt:4, so it can't be the father of these kids; "
     + "give the buck first, and then the doe\n"
-  scenarios.run(main, autostart: false, () => {
+  in_empty_folder(() => {
     write_file("herd.txt", "A1\n\nB1\n  \\-- M1\n")
     expect run_command("pair M1 A1 herd.txt") == CommandResult { exit_code: 2, stderr }
   })
@@ -377,7 +362,7 @@ test "a loop through two files is refused with 1" with scenarios {
     bat.txt:1: ...and the father of A1 is A2
 
     """
-  scenarios.run(main, autostart: false, () => {
+  in_empty_folder(() => {
     write_file("bat.txt", "  /-- A2\nA1\n")
     write_file("oyun.txt", "  /-- A1\nA3\n\nA2\n  \\-- A3\n")
     expect run_command("check bat.txt oyun.txt") == CommandResult { exit_code: 1, stderr }
@@ -411,9 +396,10 @@ test "the problems of all the files are printed together" with scenarios {
 
 // Expects every command to refuse a file f that has this text, with just these problems.
 fn expect_refused(text: Str, problems: [Text]) {
-  with_examples(() => {
+  in_empty_folder(() => {
     write_file("f", text)
-    for command in ["check", "pair A1 B1"] {
+    write_file("season", "limit 0%\nbuck A1 1\ndoe B1\n")
+    for command in ["check", "pair A1 B1", "plan season"] {
       expect run_command("{command} f")
         == CommandResult { exit_code: 1, stderr: "{problems.join("\n")}\n" }
     }
@@ -478,7 +464,7 @@ test "a branch may be near a fork, to its left, or anywhere if there is none" wi
     A3         both parents  buck's  near.txt:3
 
     """
-  with_examples(() => {
+  in_empty_folder(() => {
     write_file("near.txt", near)
     expect run_command("pair A1 B1 near.txt") == CommandResult { stdout }
   })
@@ -537,7 +523,7 @@ test "an arrow may lead to a chart with just a ? branch, or by a tag to one with
     M1   Grade A+    ?       ?       good.txt:4, good.txt:11
 
     """
-  with_examples(() => {
+  in_empty_folder(() => {
     write_file("good.txt", good)
     expect run_command("check good.txt") == CommandResult { stdout }
   })
@@ -572,7 +558,7 @@ test "a long arrow that touches a name leaves its first dash in the name" with s
     arrows.txt:10: M1 is Saran here and Saran- at arrows.txt:3, but they count as one goat
 
     """
-  scenarios.run(main, autostart: false, () => {
+  in_empty_folder(() => {
     write_file("arrows.txt", arrows)
     expect run_command("check arrows.txt") == CommandResult { stdout }
   })
@@ -597,7 +583,7 @@ test "other tags may have zeros, and other words may be or contain chart" with s
     007              ?       ?       good.txt:6
 
     """
-  with_examples(() => {
+  in_empty_folder(() => {
     write_file("good.txt", good)
     expect run_command("check good.txt") == CommandResult { stdout }
   })
@@ -619,15 +605,6 @@ test "a reader that goes away ends the tool with 141" with scenarios {
     process = start_command("check bat.txt")
     process.close_output()
     expect process.wait_for_exit(1m) == 141
-  })
-}
-
-// Runs plan on season.txt and these chart files, each of which is a name and a text.
-fn expect_plan(season_text: Str, charts: [(Str, Str)], expected: CommandResult) {
-  scenarios.run(main, autostart: false, () => {
-    write_file("season.txt", season_text)
-    for (name, text) in charts { write_file(name, text) }
-    expect run_command("plan season.txt {charts.map(file => file.0).join(" ")}") == expected
   })
 }
 
@@ -1080,7 +1057,7 @@ test "plan prints the best plan for a generated family" (plan: Plan, style: Styl
 
   lines.push("limit {listed.limit}/{denominator}")
   lines.append(bucks.map(((buck, number)) => "buck G{buck} {number}"))
-  scenarios.run(main, autostart: false, () => {
+  in_empty_folder(() => {
     write_file("season", lines.join("\n"))
     run = run_command("plan season {write_charts(drawn)}")
     if plan_report(family, drawn, listed) is some(stdout) {
