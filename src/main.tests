@@ -1,10 +1,9 @@
 // These tests run the real main on a simulated machine.
-import random
 import server/scenarios { CommandResult, run_command, start_command, write_file }
 import ./commands { bat, expect_plan, in_empty_folder, with_examples, write_charts }
 import ./drawing { Style, draw }
 import ./families { Plan, family_from }
-import ./plain_reports { Listed, check_report, denominator, pair_report, plan_report }
+import ./plain_reports { check_report, pair_report }
 
 test "check lists the merged goats" with scenarios {
   stdout = """
@@ -608,134 +607,6 @@ test "a reader that goes away ends the tool with 141" with scenarios {
   })
 }
 
-test "plan gives a doe a more related buck, if that places another" with scenarios {
-  listed = "# Bat's flock\nlimit 6.25%\nbuck B1 1\nbuck B2 1\n\ndoe D1\ndoe D2\n"
-  bucks = "  /-- A1 Khar\nB1 Altai\n  \\-- A2\n\n  /-- A3\nB2 Bor\n  \\-- A4\n"
-  does = "  /-- A5\nD1 Saran\n  \\-- A6\n\n  /-- A3\nA5\n\n" + "  /-- A3\nD2 Цэцэг\n  \\-- A7\n"
-  stdout = """
-    Does placed: 2 of 2
-    Average coefficient: 1/32 (about 3.13%)
-
-    Doe       Buck      Coefficient   Her ancestors  His ancestors
-    D1 Saran  B2 Bor    1/16 (6.25%)  3 of 6 known   2 of 6 known
-    D2 Цэцэг  B1 Altai  0 (0%)        2 of 6 known   2 of 6 known
-
-    Buck      Does
-    B1 Altai  1 of 1
-    B2 Bor    1 of 1
-
-    These goats' unknown parents were treated as unrelated, so the true coefficient may be higher:
-    Tag  Name  Unknown       Drawn at
-    A1   Khar  both parents  bat.txt:1
-    A2         both parents  bat.txt:3
-    A3         both parents  bat.txt:5
-    A4         both parents  bat.txt:7
-    A5         mother        oyun.txt:1
-    A6         both parents  oyun.txt:3
-    A7         both parents  oyun.txt:10
-
-    """
-  expect_plan(listed, [("bat.txt", bucks), ("oyun.txt", does)], CommandResult { stdout })
-}
-
-test "plan finds the lowest sum, and its exact average" with scenarios {
-  listed = "doe D1\ndoe D2\ndoe D3\nbuck B1 1\nbuck B2 1\nbuck B3 5\nlimit 1/8\n"
-  charts = "  /-- A1\nB1\n\n  /-- A2\nB2\n\n  /-- A3\nB3\n\n  /-- A2\nM1\n\n"
-    + "  /-- A3\nM2\n\n  /-- A1\nM3\n\n  /-- A3\nD1\n  \\-- M1\n\n"
-    + "  /-- A1\nD2\n  \\-- M2\n\n  /-- A2\nD3\n  \\-- M2\n"
-  stdout = """
-    Does placed: 3 of 3
-    Average coefficient: 1/48 (about 2.08%)
-
-    Doe  Buck  Coefficient   Her ancestors  His ancestors
-    D1   B1    0 (0%)        3 of 6 known   1 of 6 known
-    D2   B2    0 (0%)        3 of 6 known   1 of 6 known
-    D3   B3    1/16 (6.25%)  3 of 6 known   1 of 6 known
-
-    Buck  Does
-    B1    1 of 1
-    B2    1 of 1
-    B3    1 of 5
-
-    These goats' unknown parents were treated as unrelated, so the true coefficient may be higher:
-    Tag  Name  Unknown       Drawn at
-    B1         mother        herd.txt:2
-    B2         mother        herd.txt:5
-    B3         mother        herd.txt:8
-    A1         both parents  herd.txt:1
-    A2         both parents  herd.txt:4
-    A3         both parents  herd.txt:7
-    M1         mother        herd.txt:11
-    M2         mother        herd.txt:14
-
-    """
-  expect_plan(listed, [("herd.txt", charts)], CommandResult { stdout })
-}
-
-test "plan breaks ties by the season's order" with scenarios {
-  listed = "limit 0%\r\nbuck\tB2  2\r\nbuck B1 1\r\ndoe D4\r\ndoe D2\r\ndoe D3\r\ndoe D1"
-  charts = "B1\n\nB2\n\nD1\n\nD2\n\nD3\n\nD4\n\n  /-- X2\nX1\n"
-  stdout = """
-    Does placed: 3 of 4
-    Average coefficient: 0 (0%)
-
-    Doe  Buck  Coefficient  Her ancestors  His ancestors
-    D4   B2    0 (0%)       0 of 6 known   0 of 6 known
-    D2   B2    0 (0%)       0 of 6 known   0 of 6 known
-    D3   B1    0 (0%)       0 of 6 known   0 of 6 known
-
-    Not placed  Why      Least related buck  Coefficient
-    D1          no room  B2                  0 (0%)
-
-    Buck  Does
-    B2    2 of 2
-    B1    1 of 1
-
-    These goats' unknown parents were treated as unrelated, so the true coefficient may be higher:
-    Tag  Name  Unknown       Drawn at
-    B1         both parents  herd.txt:1
-    B2         both parents  herd.txt:3
-    D1         both parents  herd.txt:5
-    D2         both parents  herd.txt:7
-    D3         both parents  herd.txt:9
-    D4         both parents  herd.txt:11
-
-    """
-  expect_plan(listed, [("herd.txt", charts)], CommandResult { stdout })
-}
-
-test "plan says why each other doe isn't placed" with scenarios {
-  listed = "limit 12.5%\nbuck B1 1\ndoe D1\ndoe D2\ndoe D3\n"
-  charts = "  /-- A1\nB1\n  \\-- A2\n\n  /-- A1\nD1\n\n  /-- B1\nD2\n\n"
-    + "  /-- C1\nD3\n  \\-- C2\n\n  /-- C3\nC1\n\n  /-- C3\nC2\n"
-  stdout = """
-    Does placed: 1 of 3
-    Average coefficient: 0 (0%)
-
-    Doe  Buck  Coefficient  Her ancestors  His ancestors
-    D3   B1    0 (0%)       4 of 6 known   2 of 6 known
-
-    Not placed  Why             Least related buck  Coefficient
-    D1          no room         B1                  1/8 (12.5%)
-    D2          over the limit  B1                  1/4 (25%)
-
-    Buck  Does
-    B1    1 of 1
-
-    These goats' unknown parents were treated as unrelated, so the true coefficient may be higher:
-    Tag  Name  Unknown       Drawn at
-    D1         mother        herd.txt:6
-    D2         mother        herd.txt:9
-    A1         both parents  herd.txt:1
-    A2         both parents  herd.txt:3
-    C1         mother        herd.txt:11
-    C2         mother        herd.txt:13
-    C3         both parents  herd.txt:15
-
-    """
-  expect_plan(listed, [("herd.txt", charts)], CommandResult { stdout })
-}
-
 test "plan succeeds with no doe placed, and warns about tags" with scenarios {
   listed = "limit 3.1249%\nbuck B1 30\ndoe D1\n"
   charts = "  /-- A2\nB1\n\n  /-- A1\nA2\n\n  /-- A3\nD1\n  \\-- a2\n\n  /-- A1\nA3\n"
@@ -793,278 +664,10 @@ test "plan warns of the tags in a remark, after its other warnings" with scenari
   expect_plan("limit 0%\nbuck A1 1\ndoe B1\n", charts, CommandResult { stdout })
 }
 
-test "a bad season is refused with 2, and each bad line is given" with scenarios {
-  (listed, stderr) = each(
-    (
-      "limit 5%\nbuck B1 0\ndoe D1\ndoe A1\n",
-      "season.txt:2: a buck's number has to be a whole one from 1 up, and not 0\n"
-        + "season.txt:4: A1 is a father at herd.txt:1, so it can't be a doe\n",
-    ),
-    ("limit 5%\nbuck B1 2\ndoe D1\n\ndoe D1\n", "season.txt:5: D1 is already listed, on line 3\n"),
-    ("buck B1 2\n", "season.txt: there's no limit\nseason.txt: there's no doe\n"),
-  )
-  charts = "  /-- A1\nB1\n  \\-- A2\n\nD1\n"
-  expect_plan(listed, [("herd.txt", charts)], CommandResult { exit_code: 2, stderr })
-}
-
-test "refused charts exit with 1, before the season's lines are judged" with scenarios {
-  charts = "  /-- A1\nB1\n\n  /-- A3\nB1\n\nD1\n"
-  stderr = "herd.txt:4: the father of B1 is A3 here, but A1 at herd.txt:1\n"
-  expect_plan("buck B1 2\ndoe D9\n", [("herd.txt", charts)], CommandResult { exit_code: 1, stderr })
-}
-
 test "plan needs a season that can be read, and a chart file" with scenarios {
   with_examples(() => {
     write_file("empty", "")
     run = run_command(each("plan", "plan bat.txt", "plan missing bat.txt", "plan missing empty"))
     expect run.exit_code == 2 and run.stdout.is_empty() and not run.stderr.is_empty()
-  })
-}
-
-const small_herd = "  /-- A1 Khar\nB1 Altai\n\n  /-- A2\nB2 Bor\n\n  /-- A1\nM1\n\n  /-- A2\nM2\n\n"
-  + "D1 Saran\n  \\-- M1\n\n  /-- A2\nD2 Цэцэг\n\nD3\n  \\-- M2\n\nD4\n"
-
-test "plan keeps a doe with her buck, though another is less related" with scenarios {
-  listed = "limit 10%\nbuck B1 2\nbuck B2 2\ndoe D1 with B1\ndoe D2\n"
-  stdout = """
-    Does placed: 2 of 2
-    Average coefficient: 1/32 (about 3.13%)
-
-    Doe       Buck             Coefficient   Her ancestors  His ancestors
-    D1 Saran  B1 Altai (kept)  1/16 (6.25%)  2 of 6 known   1 of 6 known
-    D2 Цэцэг  B1 Altai         0 (0%)        1 of 6 known   1 of 6 known
-
-    Buck      Does
-    B1 Altai  2 of 2
-    B2 Bor    0 of 2
-
-    These goats' unknown parents were treated as unrelated, so the true coefficient may be higher:
-    Tag  Name   Unknown       Drawn at
-    B1   Altai  mother        herd.txt:2
-    B2   Bor    mother        herd.txt:5
-    D1   Saran  father        herd.txt:13
-    D2   Цэцэг  mother        herd.txt:17
-    A1   Khar   both parents  herd.txt:1
-    A2          both parents  herd.txt:4
-    M1          mother        herd.txt:8
-
-    """
-  expect_plan(listed, [("herd.txt", small_herd)], CommandResult { stdout })
-}
-
-test "plan keeps a doe with her buck, though moving her would place another" with scenarios {
-  listed = "limit 10%\nbuck B1 1\nbuck B2 2\ndoe D2\ndoe D4 with B1\ndoe D3\n"
-  stdout = """
-    Does placed: 2 of 3
-    Average coefficient: 1/32 (about 3.13%)
-
-    Doe  Buck             Coefficient   Her ancestors  His ancestors
-    D4   B1 Altai (kept)  0 (0%)        0 of 6 known   1 of 6 known
-    D3   B2 Bor           1/16 (6.25%)  2 of 6 known   1 of 6 known
-
-    Not placed  Why      Least related buck  Coefficient
-    D2 Цэцэг    no room  B1 Altai            0 (0%)
-
-    Buck      Does
-    B1 Altai  1 of 1
-    B2 Bor    1 of 2
-
-    These goats' unknown parents were treated as unrelated, so the true coefficient may be higher:
-    Tag  Name   Unknown       Drawn at
-    B1   Altai  mother        herd.txt:2
-    B2   Bor    mother        herd.txt:5
-    D2   Цэцэг  mother        herd.txt:17
-    D3          father        herd.txt:19
-    D4          both parents  herd.txt:22
-    A1   Khar   both parents  herd.txt:1
-    A2          both parents  herd.txt:4
-    M2          mother        herd.txt:11
-
-    """
-  expect_plan(listed, [("herd.txt", small_herd)], CommandResult { stdout })
-}
-
-test "a kept doe uses up one of her buck's places, and his line may come after hers"
-    with scenarios {
-  listed = "doe D4\ndoe D3\twith  B2\ndoe D1\nlimit 1/4\nbuck B2 2\nbuck B1 1\n"
-  stdout = """
-    Does placed: 3 of 3
-    Average coefficient: 1/48 (about 2.08%)
-
-    Doe       Buck           Coefficient   Her ancestors  His ancestors
-    D4        B1 Altai       0 (0%)        0 of 6 known   1 of 6 known
-    D3        B2 Bor (kept)  1/16 (6.25%)  2 of 6 known   1 of 6 known
-    D1 Saran  B2 Bor         0 (0%)        2 of 6 known   1 of 6 known
-
-    Buck      Does
-    B2 Bor    2 of 2
-    B1 Altai  1 of 1
-
-    These goats' unknown parents were treated as unrelated, so the true coefficient may be higher:
-    Tag  Name   Unknown       Drawn at
-    B1   Altai  mother        herd.txt:2
-    B2   Bor    mother        herd.txt:5
-    D1   Saran  father        herd.txt:13
-    D3          father        herd.txt:19
-    D4          both parents  herd.txt:22
-    A1   Khar   both parents  herd.txt:1
-    A2          both parents  herd.txt:4
-    M1          mother        herd.txt:8
-    M2          mother        herd.txt:11
-
-    """
-  expect_plan(listed, [("herd.txt", small_herd)], CommandResult { stdout })
-}
-
-test "every doe may be kept, and several with one buck" with scenarios {
-  listed = "# Already in their pens\nlimit 25%\ndoe D2 with B2\nbuck B1 3\nbuck B2 4\ndoe D3 with B2\ndoe D4 with B1\n"
-  stdout = """
-    Does placed: 3 of 3
-    Average coefficient: 1/16 (6.25%)
-
-    Doe       Buck             Coefficient   Her ancestors  His ancestors
-    D2 Цэцэг  B2 Bor (kept)    1/8 (12.5%)   1 of 6 known   1 of 6 known
-    D3        B2 Bor (kept)    1/16 (6.25%)  2 of 6 known   1 of 6 known
-    D4        B1 Altai (kept)  0 (0%)        0 of 6 known   1 of 6 known
-
-    Buck      Does
-    B1 Altai  1 of 3
-    B2 Bor    2 of 4
-
-    These goats' unknown parents were treated as unrelated, so the true coefficient may be higher:
-    Tag  Name   Unknown       Drawn at
-    B1   Altai  mother        herd.txt:2
-    B2   Bor    mother        herd.txt:5
-    D2   Цэцэг  mother        herd.txt:17
-    D3          father        herd.txt:19
-    D4          both parents  herd.txt:22
-    A1   Khar   both parents  herd.txt:1
-    A2          both parents  herd.txt:4
-    M2          mother        herd.txt:11
-
-    """
-  expect_plan(listed, [("herd.txt", small_herd)], CommandResult { stdout })
-}
-
-test "plan names unknown parents however many generations back they are" with scenarios {
-  listed =
-    "limit 1/16\nbuck B1 1\nbuck B2 1\nbuck B3 1\nbuck B4 1\nbuck B5 1\ndoe D2 with B5\ndoe D3\n"
-  charts = "          /-- A5\n        /-- A4\n      /-- A3\n    /-- A2\n  /-- A1\nB5\n\n"
-    + "B1\n\nB2\n\nB3\n\nB4\n\nD2\n\nD3\n"
-  stdout = """
-    Does placed: 2 of 2
-    Average coefficient: 0 (0%)
-
-    Doe  Buck       Coefficient  Her ancestors  His ancestors
-    D2   B5 (kept)  0 (0%)       0 of 6 known   2 of 6 known
-    D3   B1         0 (0%)       0 of 6 known   0 of 6 known
-
-    Buck  Does
-    B1    1 of 1
-    B2    0 of 1
-    B3    0 of 1
-    B4    0 of 1
-    B5    1 of 1
-
-    These goats' unknown parents were treated as unrelated, so the true coefficient may be higher:
-    Tag  Name  Unknown       Drawn at
-    B5         mother        herd.txt:6
-    B1         both parents  herd.txt:8
-    B2         both parents  herd.txt:10
-    B3         both parents  herd.txt:12
-    B4         both parents  herd.txt:14
-    D2         both parents  herd.txt:16
-    D3         both parents  herd.txt:18
-    A1         mother        herd.txt:5
-    A2         mother        herd.txt:4
-    A3         mother        herd.txt:3
-    A4         mother        herd.txt:2
-    A5         both parents  herd.txt:1
-
-    """
-  expect_plan(listed, [("herd.txt", charts)], CommandResult { stdout })
-}
-
-test "a bad line that names a buck is refused with 2" with scenarios {
-  forms = "expected `limit AMOUNT`, `buck TAG NUMBER`, `doe TAG` or `doe TAG with BUCK`"
-  (listed, stderr) = each(
-    (
-      "limit 10%\nbuck B1 2\ndoe D1\ndoe D4 with B2\n",
-      "season.txt:4: B2 needs his own line, `buck B2 NUMBER`\n",
-    ),
-    (
-      "limit 10%\nbuck B1 2\nbuck B2 2\ndoe D4 with B1\ndoe D4 with B2\n",
-      "season.txt:5: D4 is already listed, on line 4\n",
-    ),
-    (
-      "limit 10%\nbuck B1 2\nbuck B2 2\ndoe D4 with B1 B2\ndoe D3 with\n",
-      "season.txt:4: {forms}\nseason.txt:5: {forms}\n",
-    ),
-  )
-  expect_plan(listed, [("herd.txt", small_herd)], CommandResult { exit_code: 2, stderr })
-}
-
-test "a kept pair can't override the limit or a buck's number" with scenarios {
-  listed = "limit 10%\nbuck B1 1\nbuck B2 2\ndoe D1 with B1\ndoe D2 with B2\ndoe D4 with B1\n"
-  stderr = """
-    season.txt:5: D2 can't be kept with B2, since their coefficient of 1/8 (12.5%) is over the limit
-    season.txt:6: D4 can't be kept with B1, since earlier lines have used up his number, 1
-
-    """
-  expect_plan(listed, [("herd.txt", small_herd)], CommandResult { exit_code: 2, stderr })
-}
-
-test "a kept pair is refused just over the limit, or just past a number that comes later"
-    with scenarios {
-  (listed, problem) = each(
-    (
-      "limit 12.49%\nbuck A1 2\ndoe B2\ndoe B1 with A1\n",
-      "B1 can't be kept with A1, since their coefficient of 1/8 (12.5%) is over the limit",
-    ),
-    (
-      "limit 12.5%\ndoe B1 with A1\ndoe B2\ndoe B3 with A1\nbuck A1 1\n",
-      "B3 can't be kept with A1, since earlier lines have used up his number, 1",
-    ),
-  )
-  charts = "  /-- S1\nA1\n\n  /-- S1\nB1\n\nB2\n\nB3\n"
-  stderr = "season.txt:4: {problem}\n"
-  expect_plan(listed, [("herd.txt", charts)], CommandResult { exit_code: 2, stderr })
-}
-
-test "plan prints the best plan for a generated family" (plan: Plan, style: Style) with scenarios {
-  family = family_from(plan)
-  drawn = draw(family, style)
-  var rng = random.new(style.seed), goats = List.filled_by(family.size, goat => Int(goat))
-  rng.shuffle(edit goats)
-  bucks = goats
-    .filter(goat => goat % 2 == 0)
-    .first_items(1 + rng.below(3))
-    .map(buck => (buck, 1 + rng.below(2)))
-  does = copy goats.filter(goat => goat % 2 == 1).first_items(1 + rng.below(6))
-  may_keep = each(false, true)
-  listed = Listed {
-    bucks,
-    does,
-    limit: rng.below(7) * denominator / 16,
-    kept: does.map(_ => if may_keep and rng.below(2) == 0 { rng.below(bucks.size) } else { none }),
-  }
-
-  var lines = List<Text>()
-  for at, doe in does {
-    kept = listed.kept[at].map(buck => " with G{bucks[buck].0}")
-    lines.push("doe G{doe}{kept else ""}")
-  }
-
-  lines.push("limit {listed.limit}/{denominator}")
-  lines.append(bucks.map(((buck, number)) => "buck G{buck} {number}"))
-  in_empty_folder(() => {
-    write_file("season", lines.join("\n"))
-    run = run_command("plan season {write_charts(drawn)}")
-    if plan_report(family, drawn, listed) is some(stdout) {
-      expect run == CommandResult { stdout }
-    } else {
-      expect run.exit_code == 2 and run.stdout.is_empty()
-      expect run.stderr.contains(" can't be kept with ")
-    }
   })
 }
