@@ -1,7 +1,7 @@
 // Makes typing slips in good charts. A slip may be refused, and may leave a chart that says
 // something else, but what's accepted has to be read just as it's typed.
 import ./drawing { Style, draw }
-import ./families { Model, Plan, family_from }
+import ./families { Model, Recipe, family_from }
 import ./herd { Herd }
 import ./plain_reader { read_plainly }
 import ./records { ChartFile, Records }
@@ -74,18 +74,18 @@ fn expect_refused_or_read_as_typed(files: [ChartFile]) {
   expect (files[0].text, facts_of(found)) == (files[0].text, plain)
 }
 
-test "the plain reader agrees on undamaged charts" (plan: Plan, style: Style) {
-  files = draw(family_from(plan), style).files
+test "the plain reader agrees on undamaged charts" (recipe: Recipe, style: Style) {
+  files = draw(family_from(recipe), style).files
   expect facts_of(records.read(files)) == read_plainly(files)
 }
 
 test "a chart with a wrong character is refused or read as typed" (
-  plan: Plan,
+  recipe: Recipe,
   style: Style,
   at: u16,
   slip: CharSlip,
 ) {
-  files = draw(family_from(plan), style).files
+  files = draw(family_from(recipe), style).files
   text = files[0].text
   expect_refused_or_read_as_typed(
     retyped(files, with_char_slip(text, Int(at) % text.char_count(), slip))
@@ -93,12 +93,12 @@ test "a chart with a wrong character is refused or read as typed" (
 }
 
 test "a chart with a wrong line is refused or read as typed" (
-  plan: Plan,
+  recipe: Recipe,
   style: Style,
   at: u16,
   slip: LineSlip,
 ) {
-  files = draw(family_from(plan), style).files
+  files = draw(family_from(recipe), style).files
   text = files[0].text
   expect_refused_or_read_as_typed(
     retyped(files, with_line_slip(text, Int(at) % text.lines().size, slip))
@@ -169,11 +169,11 @@ const branch_marks: List<Mark> = [
 
 // This needs no model of the notation. It's what a herder would be hurt by.
 test "one slip in drawing a branch never drops a goat or gives it to another kid" (
-  plan: Plan,
+  recipe: Recipe,
   style: Style,
   choice: u16,
 ) {
-  files = draw(family_from(plan), style).files
+  files = draw(family_from(recipe), style).files
   meant = parentage(files)
   positions = positions_in_branches(files[0].text)
   if positions.is_empty() { return }
@@ -194,10 +194,10 @@ fn expect_no_wrong_parent(files: [ChartFile], lost_line: Int, meant: [Text]) {
 }
 
 test "where branches line up with forks, a lost line never gives a goat a wrong parent" (
-  plan: Plan,
+  recipe: Recipe,
   style: Style,
 ) {
-  files = draw(family_from(plan), Style { ..style, forks_every_goat: true }).files
+  files = draw(family_from(recipe), Style { ..style, forks_every_goat: true }).files
   meant = parentage(files)
   for at in 0..files[0].text.lines().size { expect_no_wrong_parent(files, at, meant) }
 }
@@ -258,11 +258,11 @@ test "however a fork is typed, a parent after it is never taken for a name or a 
 type ZeroMarks = List<u8> where it.size <= 4
 
 test "however zeros are written for unknown parents, they never invent one" (
-  plan: Plan,
+  recipe: Recipe,
   style: Style,
   marks: ZeroMarks,
 ) {
-  files = draw(family_from(plan), Style { ..style, draws_unknown: true }).files
+  files = draw(family_from(recipe), Style { ..style, draws_unknown: true }).files
   zero = each("0", "０", "᠐")
   choices = [zero, "0", "-{zero}", "/", ".", "_"]
   zeros = zero + marks.map(mark => choices[Int(mark) % choices.size]).join("")
@@ -270,11 +270,11 @@ test "however zeros are written for unknown parents, they never invent one" (
 }
 
 test "however a goat's line points to a chart, a missing chart never goes unnoticed" (
-  plan: Plan,
+  recipe: Recipe,
   style: Style,
   choice: u8,
 ) {
-  files = draw(family_from(plan), Style { ..style, draws_unknown: true }).files
+  files = draw(family_from(recipe), Style { ..style, draws_unknown: true }).files
   text = files[0].text
   pointer = each("-> chart 99", "see chart 99", "⟶ CHART 99", "(Chart99)", "99-р chart-аас үз")
   unknown = text.split_text(" ?").list()

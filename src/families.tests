@@ -3,19 +3,21 @@
 // Even goats are bucks and odd ones are does. Each goat's parents come before it.
 pub data Model { father: Int?, mother: Int? }
 
-pub data Choices { father: u8, mother: u8 }
+// Numbers that pick a goat's parents from the goats before it, or leave them unknown.
+pub data Picks { father: u8, mother: u8 }
 
-// There are up to eight goats, as each one with known parents multiplies the model's work by four.
-pub type Plan = List<Choices> where it.size <= 6
+// The picks for each goat after the first two. There are up to eight goats, as each one with known
+// parents multiplies the model's work by four.
+pub type Recipe = List<Picks> where it.size <= 6
 
-pub fn family_from(plan: Plan) -> List<Model> {
+pub fn family_from(recipe: Recipe) -> List<Model> {
   var family = List.filled(2, Model { father: none, mother: none })
-  for choices in plan {
+  for picks in recipe {
     bucks = (family.size + 1) / 2
     does = family.size / 2
     family.push(Model {
-      father: if choices.father % 7 == 6 { none } else { 2 * (Int(choices.father) % bucks) },
-      mother: if choices.mother % 7 == 6 { none } else { 2 * (Int(choices.mother) % does) + 1 },
+      father: if picks.father % 7 == 6 { none } else { 2 * (Int(picks.father) % bucks) },
+      mother: if picks.mother % 7 == 6 { none } else { 2 * (Int(picks.mother) % does) + 1 },
     })
   }
 

@@ -1,4 +1,4 @@
-import ./families { Plan, family_from }
+import ./families { Recipe, family_from }
 import ./merge { Goat }
 
 // Each goat is given as its father's and its mother's positions in the list.
@@ -45,9 +45,9 @@ test "repeated mating of siblings follows Wright's series, beyond 64 bits" {
   expect sibling_line(100) == "2535301198955938266786510327475/2535301200456458802993406410752"
 }
 
-test "a table has the coefficient that each pair gets by itself" (plan: Plan) {
+test "a table has the coefficient that each pair gets by itself" (recipe: Recipe) {
   family = family_of(
-    family_from(plan)
+    family_from(recipe)
       .map(goat => (goat.father.map(id => Size(id)), goat.mother.map(id => Size(id))))
   )
   everyone = List<Id>.filled_by(family.goats.size, id => id)

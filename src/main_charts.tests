@@ -2,7 +2,7 @@
 import server/scenarios { CommandResult, run_command, write_file }
 import ./commands { in_empty_folder, with_examples, write_charts }
 import ./drawing { Style, draw }
-import ./families { Plan, family_from }
+import ./families { Recipe, family_from }
 import ./plain_reports { check_report }
 
 test "check lists the merged goats" with scenarios {
@@ -26,8 +26,8 @@ test "check lists the merged goats" with scenarios {
   })
 }
 
-test "check prints a generated family" (plan: Plan, style: Style) with scenarios {
-  family = family_from(plan)
+test "check prints a generated family" (recipe: Recipe, style: Style) with scenarios {
+  family = family_from(recipe)
   drawn = draw(family, style)
   in_empty_folder(() => {
     expect run_command("check {write_charts(drawn)}")

@@ -2,7 +2,7 @@
 import server/scenarios { CommandResult, run_command, write_file }
 import ./commands { in_empty_folder, with_examples, write_charts }
 import ./drawing { Style, draw }
-import ./families { Plan, family_from }
+import ./families { Recipe, family_from }
 import ./plain_reports { pair_report }
 
 test "pair gives the coefficient, the shared ancestors and the assumptions" with scenarios {
@@ -159,12 +159,12 @@ test "a mother can't be the buck, even if her kid is no relation of the doe" wit
 }
 
 test "pair prints the assessment of any buck and doe in a generated family" (
-  plan: Plan,
+  recipe: Recipe,
   style: Style,
   a: u8,
   b: u8,
 ) with scenarios {
-  family = family_from(plan)
+  family = family_from(recipe)
   drawn = draw(family, style)
 
   // Small numbers are drawn most often, so they choose the youngest goats.

@@ -3,7 +3,7 @@ import random
 import server/scenarios { CommandResult, run_command, write_file }
 import ./commands { expect_plan, in_empty_folder, write_charts }
 import ./drawing { Style, draw }
-import ./families { Plan, family_from }
+import ./families { Recipe, family_from }
 import ./plain_reports { Listed, denominator, plan_report }
 
 test "plan gives a doe a more related buck, if that places another" with scenarios {
@@ -193,8 +193,9 @@ test "refused charts exit with 1, before the season's lines are judged" with sce
   expect_plan("buck B1 2\ndoe D9\n", [("herd.txt", charts)], CommandResult { exit_code: 1, stderr })
 }
 
-test "plan prints the best plan for a generated family" (plan: Plan, style: Style) with scenarios {
-  family = family_from(plan)
+test "plan prints the best plan for a generated family" (recipe: Recipe, style: Style)
+    with scenarios {
+  family = family_from(recipe)
   drawn = draw(family, style)
   var rng = random.new(style.seed), goats = List.filled_by(family.size, goat => Int(goat))
   rng.shuffle(edit goats)

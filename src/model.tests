@@ -1,20 +1,20 @@
 // Draws generated families as charts, and compares what the program finds with slow models that
 // share none of its code.
 import ./drawing { Style, draw }
-import ./families { Plan, chance_of_same_gene, family_from, fraction_text, steps_back }
+import ./families { Recipe, chance_of_same_gene, family_from, fraction_text, steps_back }
 import ./herd { Herd }
 import ./mating
 import ./records { ChartFile }
 
-test "every drawn goat and branch is read, at its own line" (plan: Plan, style: Style) {
-  drawn = draw(family_from(plan), style)
+test "every drawn goat and branch is read, at its own line" (recipe: Recipe, style: Style) {
+  drawn = draw(family_from(recipe), style)
   found = records.read(drawn.files)
   expect found.mentions == drawn.mentions
   expect found.links == drawn.links
 }
 
-test "a family's charts merge back into that family" (plan: Plan, style: Style) {
-  family = family_from(plan)
+test "a family's charts merge back into that family" (recipe: Recipe, style: Style) {
+  family = family_from(recipe)
   goats = Herd.read(draw(family, style).files)
   expect goats.pedigree.goats.size == family.size
   for at, model in family {
@@ -24,8 +24,8 @@ test "a family's charts merge back into that family" (plan: Plan, style: Style) 
   }
 }
 
-test "the youngest pair's assessment matches the models" (plan: Plan, style: Style) {
-  family = family_from(plan)
+test "the youngest pair's assessment matches the models" (recipe: Recipe, style: Style) {
+  family = family_from(recipe)
   buck = (family.size - 1) / 2 * 2
   doe = family.size / 2 * 2 - 1
   goats = Herd.read(draw(family, style).files)
@@ -59,13 +59,13 @@ test "the youngest pair's assessment matches the models" (plan: Plan, style: Sty
 }
 
 test "one more link is refused just when it contradicts the family" (
-  plan: Plan,
+  recipe: Recipe,
   style: Style,
   a: u8,
   b: u8,
   is_father: Bool,
 ) {
-  family = family_from(plan)
+  family = family_from(recipe)
   child = Int(a) % family.size
   parent = Int(b) % family.size
   recorded = if is_father { family[child].father } else { family[child].mother }

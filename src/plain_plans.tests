@@ -1,4 +1,5 @@
-// Finds the best plan by trying every one, from the ticket's words and none of the program's code.
+// Finds the best plan by trying every one, by README.md's rules and with none of the program's
+// code.
 
 // Each doe's buck, or none.
 pub type Choices = List<Int?>

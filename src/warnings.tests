@@ -1,6 +1,6 @@
 import random
 import ./drawing { Style, draw }
-import ./families { Plan, family_from }
+import ./families { Recipe, family_from }
 import ./records { ChartFile }
 
 fn warnings_for(first: Str, second: Str) -> List<Text> {
@@ -103,10 +103,10 @@ const surroundings: List<(Text, Text, Bool)> = [
 ]
 
 test "other goats' tags in names and remarks get just their warnings, and change no parent" (
-  plan: Plan,
+  recipe: Recipe,
   style: Style,
 ) {
-  family = family_from(plan)
+  family = family_from(recipe)
   plain = draw(family, style).files
   var rng = random.new(style.seed), files = List<ChartFile>(), expected = List<Text>()
   for file in plain {
