@@ -1,10 +1,5 @@
 import ./families { Recipe, family_from }
-import ./merge { Goat }
-
-// Each goat is given as its father's and its mother's positions in the list.
-fn family_of(parents: [(Id?, Id?)]) -> Pedigree {
-  Pedigree(parents.map(((father, mother)) => Goat { tag: "", father, mother }))
-}
+import ./pedigrees { family_of }
 
 // The coefficient for the last two goats, after three founders 0, 1 and 2.
 fn coefficient(descendants: [(Id?, Id?)]) -> Text {

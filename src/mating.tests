@@ -1,10 +1,4 @@
-import ./merge { Goat }
-
-// 0 is the father of 2, 3 and 5, and also the grandfather of 5 through 3. 4 is no relation.
-fn sample() -> Pedigree {
-  parents: List<(Id?, Id?)> = [(none, none), (none, none), (0, 1), (0, none), (none, none), (0, 3)]
-  Pedigree(parents.map(((father, mother)) => Goat { tag: "", father, mother }))
-}
+import ./pedigrees { sample }
 
 test "a shared ancestor is as far back as its shortest line" {
   expect assess(sample(), 2, 5).shared == [Shared { goat: 0, from_buck: 1, from_doe: 1 }]

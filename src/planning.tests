@@ -1,19 +1,5 @@
-import ./merge { Goat }
+import ./pedigrees { sample }
 import ./season { Buck, Doe }
-
-// 0 is the father of 2, 3 and 5, and also the grandfather of 5 through 3. 4 and 6 are no relation.
-fn sample() -> Pedigree {
-  parents: List<(Id?, Id?)> = [
-    (none, none),
-    (none, none),
-    (0, 1),
-    (0, none),
-    (none, none),
-    (0, 3),
-    (none, none),
-  ]
-  Pedigree(parents.map(((father, mother)) => Goat { tag: "", father, mother }))
-}
 
 // Each buck serves one doe, and the limit is 1/4.
 fn plan_for(bucks: [Id], does: [Id]) -> SeasonPlan {
