@@ -1,17 +1,13 @@
 #!/bin/sh
-# Runs the built program, $PROGRAM, on pedigrees that are far larger than anyone would type.
+# Runs `check` and `pair` with the built program, $PROGRAM, on pedigrees that are far larger than
+# anyone would type.
 set -eu
+. "$(dirname "$0")/charts.sh"
 
 # Assesses B1 and D1 in the file charts, and checks that the output has this text.
 expect_pair() {
   "$PROGRAM" pair B1 D1 charts > out
   grep -qF -- "$1" out || { echo "expected '$1', but got: $(head -c 500 out)"; exit 1; }
-}
-
-# Writes the file charts by an awk program, which calls chart(kid, father, mother) for each one.
-write_charts() {
-  awk 'function chart(kid, father, mother) { print "/-- " father "\n" kid "\n\\-- " mother "\n" }
-    BEGIN { '"$1"' }' > charts
 }
 
 # Two complete ancestries of 15 generations, with 131,069 goats, and only S1 in both.
@@ -30,33 +26,6 @@ write_charts 'for (i = 1; i <= 2000; i++) {
   chart("D" i, "B" older + (i * 11 + 3) % 100, "D" older + (i * 17 + 1) % 100)
 }'
 expect_pair 'kids: 163173215785/1099511627776 '
-
-# A season of 500 does and 20 bucks, in a closed herd of 6,000 goats, has to take under ten seconds.
-# The average was worked out separately, by the Hungarian method.
-write_charts 'for (i = 1; i <= 2750; i++) {
-  older = int((i - 1) / 250) * 250 + 251
-  chart("B" i, "B" older + (i * i + 7 * i) % 251 % 250, "D" older + (i * 13 + 5) % 250)
-  chart("D" i, "B" older + (i * 11 + 3) % 250, "D" older + (i * i * 17 + i) % 257 % 250)
-}'
-{ echo 'limit 0.7%'; seq -f 'buck B%g 24' 20; seq -f 'doe D%g' 500; } > season
-timeout 10 "$PROGRAM" plan season charts > plan
-grep -qx 'Does placed: 480 of 500' plan
-grep -qF 'Average coefficient: 16652957/4026531840 (about 0.41%)' plan
-grep -q '^D1  *B19  *35007/8388608 ' plan
-"$PROGRAM" pair B19 D1 charts > out
-grep -qF 'kids: 35007/8388608 ' out
-
-# With the last 100 does kept, five to a buck, the others get just what they would without those
-# does, if each buck's number were five lower.
-pairs_in() { awk '/ of 6 known$/ { print "doe", $1, ($3 == "(kept)" ? "with" : "gets"), $2 }' "$1"; }
-seq 401 500 | awk '{ print "doe D" $1, "with B" $1 % 20 + 1 }' > kept
-{ echo 'limit 25%'; seq -f 'buck B%g 24' 20; seq -f 'doe D%g' 400; cat kept; } > season
-timeout 10 "$PROGRAM" plan season charts > plan
-grep -qx 'Does placed: 480 of 500' plan
-{ echo 'limit 25%'; seq -f 'buck B%g 19' 20; seq -f 'doe D%g' 400; } > season
-"$PROGRAM" plan season charts > others
-{ pairs_in others; cat kept; } > expected
-pairs_in plan | cmp - expected
 
 # 10,000 generations of siblings, where the lines of descent double with each one.
 write_charts 'for (i = 1; i <= 10000; i++) {

@@ -1,17 +1,8 @@
 #!/bin/sh
-# Plans seasons of 5,000 does and 100 bucks with the built program, $PROGRAM. Each has to take
-# seconds, whatever the herd and the order of its goats.
+# Plans large seasons with the built program, $PROGRAM. Each has to take seconds, whatever the herd
+# and the order of its goats.
 set -eu
-
-# Writes the file charts by an awk program, which calls chart(kid, father, mother) for each one.
-# below(n) gives the same random numbers in any awk.
-write_charts() {
-  awk 'function below(n) { seed = seed * 16807 % 2147483647; return seed % n }
-    function chart(kid, father, mother) {
-      print (father ? "/-- " father "\n" : "") kid (mother ? "\n\\-- " mother : "") "\n"
-    }
-    BEGIN { seed = 1; '"$1"' }' > charts
-}
+. "$(dirname "$0")/charts.sh"
 
 # These take the arguments of seq, which for bucks follow their number.
 does() { seq -f 'doe D%g' "$@"; }
@@ -27,7 +18,35 @@ expect_plan() {
   [ "$(cksum < plan | cut -d ' ' -f 1)" = "$expected" ] || { echo "$name: wrong report"; exit 1; }
 }
 
-# The last half of the bucks and of the does share a father, so nearly all plans tie.
+# A season of 500 does and 20 bucks, in a closed herd of 6,000 goats, has to take under ten seconds.
+# The average was worked out separately, by the Hungarian method.
+write_charts 'for (i = 1; i <= 2750; i++) {
+  older = int((i - 1) / 250) * 250 + 251
+  chart("B" i, "B" older + (i * i + 7 * i) % 251 % 250, "D" older + (i * 13 + 5) % 250)
+  chart("D" i, "B" older + (i * 11 + 3) % 250, "D" older + (i * i * 17 + i) % 257 % 250)
+}'
+{ echo 'limit 0.7%'; bucks 24 20; does 500; } > season
+timeout 10 "$PROGRAM" plan season charts > plan
+grep -qx 'Does placed: 480 of 500' plan
+grep -qF 'Average coefficient: 16652957/4026531840 (about 0.41%)' plan
+grep -q '^D1  *B19  *35007/8388608 ' plan
+"$PROGRAM" pair B19 D1 charts > out
+grep -qF 'kids: 35007/8388608 ' out
+
+# With the last 100 does kept, five to a buck, the others get just what they would without those
+# does, if each buck's number were five lower.
+pairs_in() { awk '/ of 6 known$/ { print "doe", $1, ($3 == "(kept)" ? "with" : "gets"), $2 }' "$1"; }
+seq 401 500 | awk '{ print "doe D" $1, "with B" $1 % 20 + 1 }' > kept
+{ echo 'limit 25%'; bucks 24 20; does 400; cat kept; } > season
+timeout 10 "$PROGRAM" plan season charts > plan
+grep -qx 'Does placed: 480 of 500' plan
+{ echo 'limit 25%'; bucks 19 20; does 400; } > season
+"$PROGRAM" plan season charts > others
+{ pairs_in others; cat kept; } > expected
+pairs_in plan | cmp - expected
+
+# The rest have 5,000 does and 100 bucks. Here the last half of the bucks and of the does share a
+# father, so nearly all plans tie.
 write_charts 'for (i = 1; i <= 100; i++) chart("B" i, i > 50 ? "S1" : "")
   for (i = 1; i <= 5000; i++) chart("D" i, i > 2500 ? "S1" : "")'
 expect_plan 'related does last' 977455701 "$(bucks 50 100)" "$(does 5000)"
