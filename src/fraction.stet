@@ -1,26 +1,10 @@
-// Exact chances. Inheritance only ever halves a chance, so every denominator is a power of two.
+// The chance that's worked out for a pair. Inheritance only ever halves a chance, so every
+// denominator is a power of two. That keeps a Fraction small, and lets it be added and reduced by
+// shifts, which matters as a large herd has millions. To be compared with a limit or written out,
+// it's turned into a Rational.
 import big { Nat, power }
+import ./ratio { Ratio, is_same, mean }
 import ./rational { Rational }
-
-// A fraction as it's written on paper, for claims.
-pub spec data Ratio { top: Int, bottom: Int }
-
-pub spec fn is_same(a: Ratio, b: Ratio) -> Bool {
-  a.bottom > 0 and b.bottom > 0 and a.top * b.bottom == b.top * a.bottom
-}
-
-pub spec fn is_at_most(a: Ratio, b: Ratio) -> Bool {
-  a.bottom > 0 and b.bottom > 0 and a.top * b.bottom <= b.top * a.bottom
-}
-
-pub spec fn plus(a: Ratio, b: Ratio) -> Ratio {
-  Ratio { top: a.top * b.bottom + b.top * a.bottom, bottom: a.bottom * b.bottom }
-}
-
-// (a + b) / 2
-pub spec fn mean(a: Ratio, b: Ratio) -> Ratio {
-  Ratio { top: a.top * b.bottom + b.top * a.bottom, bottom: 2 * a.bottom * b.bottom }
-}
 
 // numerator / 2^halvings
 pub type Fraction { pub readonly numerator: Nat, pub readonly halvings: Size }
@@ -68,23 +52,6 @@ pub fn Fraction.mean(self, other: Fraction) -> Fraction {
   reduced
 }
 
-pub proof fn same_is_transitive(a: Ratio, b: Ratio, c: Ratio) {
-  require is_same(a, b), is_same(b, c)
-  claim is_same(a, c)
-}
-
-pub proof fn same_ratios_have_the_same_mean(a: Ratio, b: Ratio, x: Ratio, y: Ratio) {
-  require is_same(a, x), is_same(b, y)
-  claim is_same(mean(a, b), mean(x, y))
-}
-
-pub Fraction is Shown {
-  fn text(self) -> Text {
-    if @halvings == 0 { return @numerator.decimal() }
-    "{@numerator.decimal()}/{Nat.from_u64(1).shl(@halvings).decimal()}"
-  }
-}
-
 // Returns the numerator that it has over 2^halvings.
 pub fn Fraction.in_units(self, halvings: Size) -> Nat {
   require @halvings <= halvings
@@ -98,5 +65,3 @@ pub fn Fraction.rational(self) -> Rational {
 
   Rational { top: @numerator, bottom: Nat.from_u64(1).shl(@halvings) }
 }
-
-pub fn Fraction.percentage(self) -> Text { @rational().percentage() }

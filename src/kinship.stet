@@ -1,7 +1,8 @@
 // The inbreeding coefficient of a kid, which is the kinship of its parents.
-import ./fraction { Fraction, Ratio, is_same, mean }
+import ./fraction { Fraction }
 import ./merge { Id }
 import ./pedigree { Pedigree }
+import ./ratio { Ratio, is_same, mean }
 import ./spans { Span }
 
 // The chance that a gene picked from `a` and one picked from `b` are copies of one ancestral gene.
@@ -208,13 +209,13 @@ fn work_out(
       (:found(a), :found(b)) => {
         value = a.mean(b)
         prove is_same(value.value(), kinship(family, pair.later, pair.other)) by {
-          fraction.same_ratios_have_the_same_mean(
+          ratio.same_ratios_have_the_same_mean(
             a.value(),
             b.value(),
             left.value(family),
             right.value(family),
           )
-          fraction.same_is_transitive(
+          ratio.same_is_transitive(
             value.value(),
             mean(a.value(), b.value()),
             mean(left.value(family), right.value(family)),

@@ -5,7 +5,7 @@ import ./pedigrees { family_of }
 fn coefficient(descendants: [(Id?, Id?)]) -> Text {
   var parents = List<(Id?, Id?)>.filled(3, (none, none))
   parents.extend(descendants)
-  "{inbreeding(family_of(parents), parents.size - 2, parents.size - 1)}"
+  "{inbreeding(family_of(parents), parents.size - 2, parents.size - 1).rational()}"
 }
 
 test "the textbook matings" {

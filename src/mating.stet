@@ -1,11 +1,12 @@
 // Assesses a proposed breeding pair.
 import ./ancestry
-import ./fraction { Fraction, is_same }
+import ./fraction { Fraction }
 import ./gaps { Gap }
 import ./herd { Herd }
 import ./kinship
 import ./merge { Id }
 import ./pedigree { Pedigree }
+import ./ratio { is_same }
 import ./records { Link }
 import ./row { Role }
 

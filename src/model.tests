@@ -30,7 +30,7 @@ test "the youngest pair's assessment matches the models" (recipe: Recipe, style:
   doe = family.size / 2 * 2 - 1
   goats = Herd.read(draw(family, style).files)
   pair = mating.assess_tags(goats, "G{buck}", "G{doe}")
-  expect "{pair.coefficient}" == fraction_text(chance_of_same_gene(family, buck, doe))
+  expect "{pair.coefficient.rational()}" == fraction_text(chance_of_same_gene(family, buck, doe))
 
   var shared = List<Text>(), gaps = List<Text>()
   for at, model in family {

@@ -16,7 +16,7 @@ test "the average is of the does that are placed" {
   found = plan_for([0, 2, 4], [5, 3, 1])
   expect found.choices == [2, 1, 0]
   expect average(found.placed()).map(value => "{value}") == "1/24"
-  expect plan_for([0], [5, 3]).placed().map(value => "{value}") == ["1/4"]
+  expect plan_for([0], [5, 3]).placed().map(value => "{value.rational()}") == ["1/4"]
   expect average(plan_for([0], [5]).placed()) is none
 }
 

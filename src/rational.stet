@@ -1,6 +1,7 @@
-// Exact chances with any denominator, such as a limit or an average.
+// A chance with any denominator. A limit such as 5% or an average such as 1/48 needs one, since a
+// Fraction's is a power of two. Every chance is written out here.
 import big { Nat }
-import ./fraction { Ratio }
+import ./ratio { Ratio }
 
 // top / bottom, which needn't be in lowest terms.
 pub data Rational { top: Nat, bottom: Nat } where not bottom.is_zero()
@@ -8,7 +9,7 @@ pub data Rational { top: Nat, bottom: Nat } where not bottom.is_zero()
 pub spec fn Rational.value(self) -> Ratio { Ratio { top: @top.value(), bottom: @bottom.value() } }
 
 pub fn Rational.is_at_most(self, other: Rational) -> Bool {
-  claim result == fraction.is_at_most(@value(), other.value())
+  claim result == ratio.is_at_most(@value(), other.value())
 
   @top.mul(other.bottom).compare(other.top.mul(@bottom)) <= 0
 }
@@ -41,3 +42,6 @@ pub fn Rational.percentage(self) -> Text {
     else => "about {digits}%"
   }
 }
+
+// Writes a chance as people are shown it, as in "1/16 (6.25%)".
+pub fn Rational.with_percentage(self) -> Text { "{self} ({@percentage()})" }

@@ -6,6 +6,8 @@ fn over(top: Int, bottom: Int) -> Rational {
 
 expect "{over(0, 7)} {over(6, 6)} {over(3, 144)} {over(5, 12)}" == "0 1 1/48 5/12"
 
+expect over(2, 32).with_percentage() == "1/16 (6.25%)"
+
 expect over(1, 48).percentage() == "about 2.08%"
 expect over(1, 80).percentage() == "1.25%"
 expect over(1, 20_000).percentage() == "about 0.01%"

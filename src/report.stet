@@ -5,7 +5,6 @@ import ./herd { Herd }
 import ./mating { Assessment, Shared }
 import ./merge { Id }
 import ./planning { SeasonPlan }
-import ./rational { Rational }
 import ./season
 import ./warnings
 
@@ -107,13 +106,11 @@ pub fn assessment(goats: Herd, pair: Assessment) -> Text {
 
   "Buck: {tag_and_name(goats, pair.buck)}\n"
     + "Doe:  {tag_and_name(goats, pair.doe)}\n"
-    + "Inbreeding coefficient of their kids: {pair.coefficient} ({pair.coefficient.percentage()})\n"
+    + "Inbreeding coefficient of their kids: {pair.coefficient.rational().with_percentage()}\n"
     + tags_to_check(goats)
     + "\n{shared_ancestors(goats, pair.shared)}"
     + "\n{gap_table(goats, pair.gaps, shows_side: true)}"
 }
-
-fn with_percentage(chance: Rational) -> Text { "{chance} ({chance.percentage()})" }
 
 fn table_if_any(headings: [Str], take rows: List<List<Text>>) -> Text {
   if rows.is_empty() { "" } else { "\n{format_table(headings, rows)}" }
@@ -131,7 +128,7 @@ fn placed_does(goats: Herd, plan: SeasonPlan) -> Text {
     rows.push([
       tag_and_name(goats, doe.goat),
       tag_and_name(goats, buck) + if doe.kept_with is none { "" } else { " (kept)" },
-      with_percentage(plan.flock.coefficients[at][choice].rational()),
+      plan.flock.coefficients[at][choice].rational().with_percentage(),
       known_ancestors(goats, doe.goat),
       known_ancestors(goats, buck),
     ])
@@ -150,7 +147,7 @@ fn other_does(goats: Herd, plan: SeasonPlan) -> Text {
       tag_and_name(goats, plan.season.does[at].goat),
       if plan.flock.permits(coefficient) { "no room" } else { "over the limit" },
       tag_and_name(goats, plan.season.bucks[least].goat),
-      with_percentage(coefficient.rational()),
+      coefficient.rational().with_percentage(),
     ])
   }
 
@@ -172,7 +169,8 @@ pub fn season_plan(goats: Herd, plan: SeasonPlan) -> Text {
   proved require season.can_breed(goats, plan.season.bucks, plan.season.does)
 
   placed = plan.placed()
-  average = planning.average(placed).map(value => "Average coefficient: {with_percentage(value)}\n")
+  average =
+    planning.average(placed).map(value => "Average coefficient: {value.with_percentage()}\n")
   "Does placed: {placed.size} of {plan.choices.size}\n{average else ""}"
     + tags_to_check(goats)
     + placed_does(goats, plan)

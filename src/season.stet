@@ -171,7 +171,7 @@ fn Draft.keep(edit self, goats: Herd, request: Request, coefficients: [Fraction]
   pair = "{goats.tag(@does[request.doe].goat)} can't be kept with {request.buck}"
   if @limit is some(limit) and not coefficient.is_at_most(limit) {
     fail BadLine {
-      message: "{pair}, since their coefficient of {coefficient} ({coefficient.percentage()}) "
+      message: "{pair}, since their coefficient of {coefficient.with_percentage()} "
         + "is over the limit",
     }
   }

@@ -4,7 +4,8 @@ part sharing_proof
 
 import big { Integer, Nat, power }
 import ./assignment { Market, cost_in }
-import ./fraction { Fraction, Ratio, is_at_most, is_same, plus }
+import ./fraction { Fraction }
+import ./ratio { Ratio, is_at_most, is_same, plus }
 import ./rational { Rational }
 import ./tally { count_of }
 import ./ties { is_as_early }
