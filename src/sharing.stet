@@ -21,7 +21,7 @@ pub data Flock {
 
 // A doe's choice is her buck's position, or this, which comes after all the bucks.
 pub fn Flock.no_buck(self) -> Size {
-  claim result == @capacities.size  // The specs below rely on this.
+  claim every buck in 0..@capacities.size { buck < result }  // The specs below rely on this.
 
   @capacities.size
 }
