@@ -1,15 +1,49 @@
 # pedigree
-Merges goats' sideways ancestry charts by ear tag, and catches charts that disagree. For a proposed
-pair, it lists the shared ancestors and gives their kids' inbreeding coefficient as an exact fraction.
-It also plans a breeding season, by sharing out the does among the bucks.
+This command helps a herder choose goats to breed that aren't closely related. It reads ancestry
+charts that are typed as text, merges the goats in them by ear tag, and refuses charts that
+disagree. Then it can assess one buck and one doe, or plan a whole breeding season.
 
-Build it with `stet release -o out/pedigree`, and then run:
+It measures how related a pair is by their kids' **inbreeding coefficient**. A kid gets one copy of
+each gene from each parent, and the coefficient is the chance that both came down from the same copy
+in a shared ancestor. It's 0 for an unrelated pair, 1/16 for first cousins, 1/8 for half siblings,
+and 1/4 for a father and his daughter. Lower is better.
 
-    out/pedigree check FILE...            # checks that the charts agree, and lists the merged goats
-    out/pedigree pair BUCK DOE FILE...    # assesses a pair, given by their tags
-    out/pedigree plan SEASON FILE...      # shares out a season's does among its bucks
+## Assessing a pair
+A chart is a family tree on its side, with each goat's father above it and its mother below. This
+is examples/bat.txt, in which Altai's father is Bor and his mother is Saran:
 
-For example, `out/pedigree pair MN-301 MN-302 examples/bat.txt examples/oyun.txt` prints:
+```
+# Bat's buck. His mother's line didn't fit, so it goes on in chart 2.
+Chart 1
+          /-- MN-101 Khar
+    /-- MN-201 Bor
+    |     \-- MN-102 Tsagaan
+MN-301 Altai
+    \-- MN-202 Saran -> chart 2
+
+Chart 2
+    /-- MN-103 Khukh
+MN-202 Saran
+    \-- ? bought at the market
+```
+
+Box-drawing characters work too. This is examples/oyun.txt, another herder's chart of a doe:
+
+```
+                               ┌─ MN-101 Khar
+              ┌─ MN-203 Baatar ┤
+              │                └─ MN-104 Shar
+MN-302 Tsetseg┤
+              └─ MN-202 Saran
+```
+
+To see how related Altai and Tsetseg are, build the program, and give it the buck's tag, the doe's
+tag and the files:
+
+    stet release -o out/pedigree
+    out/pedigree pair MN-301 MN-302 examples/bat.txt examples/oyun.txt
+
+It prints this report:
 
 ```
 Buck: MN-301 Altai
@@ -31,14 +65,68 @@ MN-103  Khukh    both parents  both    examples/bat.txt:10
 MN-104  Shar     both parents  doe's   examples/oyun.txt:3
 ```
 
-It exits with 1 if the charts are refused, and says why with a file and line for each problem. It
-exits with 2 for a wrong command line, a pair that can't breed, a bad season or a file that can't be
-read, and with 3 if the output couldn't be written. If a pipe's reader goes away, as with `| head`,
-it's 141.
+The coefficient is exact for the ancestry that's recorded. An unknown parent is treated as related
+to nobody, and the last table says where that was assumed. The shared ancestors are all the goats
+that both of the pair descend from, even those that add nothing to the coefficient, and one of the
+pair itself if the other descends from it. A pair is refused if it's one goat twice, if a tag is in
+no chart, or if the buck is recorded as a mother or the doe as a father.
+
+## Commands and exit codes
+    out/pedigree check FILE...            # checks that the charts agree, and lists the merged goats
+    out/pedigree pair BUCK DOE FILE...    # assesses a pair, given by their tags
+    out/pedigree plan SEASON FILE...      # shares out a season's does among its bucks
+
+A command exits with 1 if the charts are refused, and says why with a file and line for each
+problem. It exits with 2 for a wrong command line, a pair that can't breed, a bad season or a file
+that can't be read, and with 3 if the output couldn't be written. If a pipe's reader goes away, as
+with `| head`, it exits with 141.
+
+## Typing a chart
+Files are UTF-8 text, and each may hold several charts.
+
+- **Goats.** Each goat has its own line, with its tag and then its name, if it has one. A tag has a
+  digit and no spaces, and may have letters of any alphabet and `- / . _`. It can't have `/-` or
+  `--`, or end in `-`, since those are parts of a drawing. Tags have to match exactly to merge. You
+  get a warning if two look alike, or if one is drawn with two names. Only a line's first word is
+  read as a tag, so you also get one if a name or a remark has another goat's, as in `S2 or S1` or
+  `? S1 Bor`.
+- **Branches.** A father's starts with `/--` above his kid, and a mother's with `\--` below. Where
+  other lines come between, put a `|` on each, in the column of the `/` or `\`. Indent with spaces.
+- **Unknown parents.** Write `?`, with a remark if you like, or leave the branch out. Another chart
+  may fill it in. A `?` can't have parents, so if you know an untagged goat's, make up a tag for it.
+  Some herd books write 0 for an unknown parent, so a tag with no letter and no digit but zero, such
+  as `0` or `00-0`, is refused. If a real goat has one, give it a prefix, as in `MN-000`.
+- **Charts.** A blank line or a heading `Chart NAME` starts a new chart. Lines that start with `#`
+  are comments.
+- **Continuations.** `-> chart NAME` says that this goat is the one that chart starts from. The
+  chart is looked for in the same file first, and then in the others, by its name and the goat's
+  tag. If it's in the same file and has a branch, even a `?`, you can leave out the tag. A name or a
+  remark with the word "chart" in it, such as `see chart 2` or `(Chart2)`, is refused, so use an
+  arrow, or move the remark to a comment. `Charter` is fine. Other wordings, such as `see page 2`,
+  are still read as names, so they aren't followed.
+
+### Forks
+A goat may have a fork at its right, such as `┤` or `--+`, as in examples/oyun.txt. Forks show when
+a line has been lost. A branch is refused if its corner is more than two columns to the right of the
+last character of its kid's fork. Each character is one column, and a tab before a fork is refused.
+A branch may also be under the fork or to its left, and a goat needn't have a fork, but a lost line
+can still go unnoticed there, and make a grandparent a parent. So it's safest to put each corner in
+the column of a fork's last character.
+
+A fork like ` --+` has a space before it, and ends its line, apart from a continuation. So a name or
+a remark in which `+` touches `-`, `–` or `—` is refused, as in `Altai-+` or `Altai -+- S1 Bor`.
+`Grade A+` and `Khar-Alag` are fine.
+
+### Slips that aren't caught
+Other slips are read as they're typed. A line's first word is a tag if it has the form of one, so
+`9999` for an unknown father, `S1Bor` with its space lost and a page number are all taken for tags.
+A tag that's typed as `#17` makes a comment, and a file that's cut short may still be a good chart.
+A slip that leaves a good chart can only be caught if another chart disagrees, so run `check` to see
+what was read.
 
 ## Planning a season
-A season's file has exactly one limit, and at least one buck and one doe. This is
-examples/season.txt:
+`plan` shares out a season's does among its bucks. You list them in a file, which has exactly one
+limit, and at least one buck and one doe. This is examples/season.txt:
 
 ```
 # Bat's flock
@@ -59,7 +147,7 @@ recorded as a mother, or a doe as a father. Every bad line is reported.
 
 Each doe gets one buck or none. The plan places as many does as possible, and then has the lowest
 sum of coefficients. If that leaves a tie, the first doe gets the earliest buck that she can, then
-the second doe, and so on, so list your favourites first.
+the second doe, and so on, and any buck comes before none. So list your favourites first.
 
 `out/pedigree plan examples/season.txt examples/bat.txt examples/oyun.txt` prints:
 
@@ -114,142 +202,36 @@ MN-104 Shar     MN-301 Altai       0 (0%)        0 of 6 known   5 of 6 known
 `with` doesn't override the limit or a buck's number. If the pair is over the limit, or earlier
 `with` lines have used up his number, her line is a bad one, and the season is refused.
 
-## Typing a chart
-Files are UTF-8 text. This is examples/bat.txt:
-
-```
-# Bat's buck. His mother's line didn't fit, so it goes on in chart 2.
-Chart 1
-          /-- MN-101 Khar
-    /-- MN-201 Bor
-    |     \-- MN-102 Tsagaan
-MN-301 Altai
-    \-- MN-202 Saran -> chart 2
-
-Chart 2
-    /-- MN-103 Khukh
-MN-202 Saran
-    \-- ? bought at the market
-```
-
-- **Goats.** Each goat has its own line, with its tag and then its name, if it has one. A tag has a
-  digit and no spaces, and may have letters of any alphabet and `- / . _`. It can't have `/-` or
-  `--`, or end in `-`, since those are parts of a drawing. Tags have to match exactly to merge. You
-  get a warning if two look alike, or if one is drawn with two names. Only a line's first word is
-  read as a tag, so you also get one if a name or a remark has another goat's, as in `S2 or S1` or
-  `? S1 Bor`.
-- **Branches.** A father's starts with `/--` above his kid, and a mother's with `\--` below. Where
-  other lines come between, put a `|` on each, in the column of the `/` or `\`. Indent with spaces.
-- **Unknown parents.** Write `?`, with a remark if you like, or leave the branch out. Another chart
-  may fill it in. If you know an untagged goat's parents, make up a tag for it. Some herd books
-  write 0 for an unknown parent, so a tag with no letter and no digit but zero, such as `0` or
-  `00-0`, is refused. If a real goat has one, give it a prefix, as in `MN-000`.
-- **Charts.** A blank line or a heading `Chart NAME` starts a new chart. Lines that start with `#`
-  are comments.
-- **Continuations.** `-> chart NAME` says that this goat is the one that chart starts from. If that
-  chart is in the same file and has a branch, even a `?`, you can leave out the tag. A name or a
-  remark with the word "chart" in it, such as `see chart 2` or `(Chart2)`, is refused, so use an
-  arrow, or move the remark to a comment. `Charter` is fine. Other wordings, such as `see page 2`,
-  are still read as names, so they aren't followed.
-
-Box-drawing characters work too, and a fork may be at a goat's right, as in examples/oyun.txt:
-
-```
-                               ┌─ MN-101 Khar
-              ┌─ MN-203 Baatar ┤
-              │                └─ MN-104 Shar
-MN-302 Tsetseg┤
-              └─ MN-202 Saran
-```
-
-Forks, such as `┤` or `--+`, show when a line has been lost. A branch is refused if its corner is
-more than two columns to the right of the last character of its kid's fork. Each character is one
-column, and a tab before a fork is refused. A branch may also be under the fork or to its left, and
-a goat needn't have a fork, but a lost line can still go unnoticed there, and make a grandparent a
-parent. So it's safest to put each corner in the column of a fork's last character.
-
-A fork like ` --+` has a space before it, and ends its line, apart from a continuation. So a name or
-a remark in which `+` touches `-`, `–` or `—` is refused, as in `Altai-+` or `Altai -+- S1 Bor`.
-`Grade A+` and `Khar-Alag` are fine.
-
-Other slips are read as they're typed. A line's first word is a tag if it has the form of one, so
-`9999` for an unknown father, `S1Bor` with its space lost and a page number are all taken for tags.
-A tag that's typed as `#17` makes a comment, and a file that's cut short may still be a good chart.
-Run `check` to see what was read.
-
 ## What's proved, and what's tested
-The proofs are about the charts and the season as the program has read them. Reading the lines is
-only tested, and so is printing the report. So a goat that's misread as a part of a name isn't
-covered, and `check` is the way to see what was read. These are proved:
-- **Branches.** Each goat with a corner goes to the kid that its bars lead to, down from a father
-  and up from a mother. No goat or bar is left over, no kid gets a second father or mother, and a
-  `?` gets neither. No corner is more than two columns to the right of the end of its kid's fork. A
-  drawing's branches are only refused if they can't be read in that way.
-- **Continuations.** One is only accepted if it leads to a chart of that name that starts from that
-  goat. That chart is in the same file if there's one there, and otherwise the tag is written out.
-  An arrow with no tag never takes its goat from a chart with no branch.
-- **Merging.** There's exactly one goat for each tag that's drawn. Every drawn parent is kept, apart
-  from a `?`, and none is added.
-- **Conflicts.** Accepted charts never give a goat two fathers or two mothers, or make it both a
-  father and a mother, and no goat is its own ancestor. Once their branches and continuations have
-  been followed, charts are only refused for a real conflict or a real loop, and each problem is
-  reported at a line that's part of it.
-- **The pair.** It's refused just when it's one goat twice, a tag isn't drawn, the buck is recorded as
-  a mother or the doe as a father. Otherwise the result is for the two tags that were given.
-- **The coefficient** is in lowest terms, and equals the textbook recursive definition of the pair's
-  kinship, with unknown parents unrelated. It's below 1, and is 0 just when no ancestor is shared.
-- **The shared ancestors** are exactly the goats that both of the pair descend from, and one of the
-  pair itself if the other descends from it. Each comes once, with its shortest distance from the
-  buck and from the doe, and they're in order of the sum of those two.
-- **The unknown parents** are exactly those of the pair and of their ancestors, and there's always at
-  least one. Each goat that lacks a parent comes once, with its side, and the nearest come first.
-- **A season's goats.** No goat is in a plan twice, and `pair` would accept any of its bucks with
-  any of its does.
-- **A plan's coefficients** equal the same textbook definition as those of `pair`.
-- **A plan's table of unknown parents** has exactly the season's goats and ancestors that lack a
-  parent. Each comes once, and those nearest to a goat of the season come first.
+The proofs are about the charts and the season as the program has read them. **These are proved:**
+- Each goat on a branch goes to the kid that its bars lead to, and a continuation is only accepted
+  if it leads to the chart that it names, which starts from that goat.
+- There's exactly one goat for each tag, with every known parent that's drawn for it and no other.
+- Accepted charts never give a goat two fathers or two mothers, make it both a father and a mother,
+  or make it its own ancestor. A conflict or a loop is only reported if it's real.
+- A pair is refused just for the reasons above, and its shared ancestors are exactly those
+  described, with their shortest distances.
+- Every coefficient, in `pair` or in a plan, equals the textbook recursive definition, and the goats
+  that are listed for unknown parents are exactly those in the ancestry that lack one.
+- No goat is in a plan twice, and `pair` would accept each of its pairs.
 
-The search for a plan isn't proved, but its answer is checked on every call, and the program stops
-if the check fails. These are proved of a plan that passes:
-- Each doe gets one buck or none, no pair is over the limit, and no buck is over his number.
-- Each kept doe gets her buck.
-- No other plan that follows those rules places more does, or as many with a lower sum.
-- If plans tie on both, the first doe gets the earliest buck that she can, then the second, and so on.
+**A plan is checked on every call,** since the search for it isn't proved, and the program stops if
+the check fails. It's proved that a plan which passes keeps to the limit, the bucks' numbers and the
+kept pairs, and is the best by the rules above, including the one for ties.
 
-These are only tested, with examples:
-- That a season is read as it's typed: that its limit, its numbers and all its goats reach the plan,
-  in order, and that each `with` line marks its doe as kept with the buck that it names.
-- That a season is refused just when it's bad.
-- Reading the command line and the files, the exit codes, the warning of two names for one tag, and
-  the wording of problems.
-- That a chart that can't be read refuses the run and isn't skipped, that a chart starts from a
-  tagged goat, and that a file has no two charts of one name.
-
-These are only tested, with examples and against slow models on generated families:
-- Splitting a file into charts, reading each line and each chart's name, and handing them all on to
-  the proved steps.
-- Finding where a fork ends, and refusing a tag that's all zeros, or a name with a fork or the word
-  "chart" in it.
-- That tags which look alike get a warning. So does another goat's tag in a name or a remark, and it
-  changes no parent.
-- That good charts get through those steps and their continuations. The generated charts span
-  several files, in both styles of drawing.
-- That a chart with a typing slip is either refused or read just as it's typed, and that one wrong
-  space, bar, corner or dash in a branch never drops a goat or gives it to another kid.
-- That losing any one line of accepted charts never gives a goat a wrong parent, if each corner is
-  in the column of a fork's last character.
-- That the textbook definition matches a count of all the ways that genes can be inherited.
-- That the search finds a plan that passes the check, and that it's the one that trying them all finds.
-- That a season is refused for its kept pairs just when no allowed plan could keep them.
-- The printed reports, word for word, with their names, places, percentages and order of ties. For a
-  plan, that includes the average, the counts, the `(kept)` marks, which of a goat's parents is
-  unknown, and each unplaced doe's reason and least related buck.
+**The rest is only tested.** That includes reading the command line, the charts' lines and the
+season, the warnings, the exit codes, and printing the reports, with their percentages, averages,
+counts and reasons. So a goat that's misread as a part of a name isn't covered by any proof. It's
+also only tested that good charts and seasons are accepted, that forks show a lost line, that the
+search finds a plan, and that the textbook definition matches a count of all the ways that genes can
+be inherited. The tests use examples, and compare the program with slow models on generated
+families, some with typing slips in their charts.
 
 It isn't proved that every run finishes, or that none stops at one of the program's own run-time
-checks, such as that a branch never leads to an unknown goat. No tested chart makes one fail. And a
-slip that leaves a good chart, as a lost line may, can only be caught if another chart disagrees.
+checks. No tested chart makes one fail.
 
-It's meant for pedigrees of some thousands of goats at most, but there's no limit on size. A
+## Size and speed
+The program is meant for pedigrees of some thousands of goats at most, but has no limit on size. A
 pedigree of 260,000 goats takes about a second if the pair share hardly any of them. If their shared
 ancestors are spread through both ancestries, time and memory grow with the square of the size, even
 if there are few of those. With five bucks as the fathers of 2% of the oldest kids, 8,000 goats take
