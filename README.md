@@ -204,8 +204,10 @@ MN-104 Shar     MN-301 Altai       0 (0%)        0 of 6 known   5 of 6 known
 
 ## What's proved, and what's tested
 The proofs are about the charts and the season as the program has read them. **These are proved:**
-- Each goat on a branch goes to the kid that its bars lead to, and a continuation is only accepted
-  if it leads to the chart that it names, which starts from that goat.
+- Each goat on a branch goes to the kid that its bars lead to, and no corner is more than two
+  columns to the right of the end of its kid's fork.
+- A continuation is only accepted if it leads to a chart of that name that starts from that goat. An
+  arrow with no tag never takes its goat from a chart with no branch.
 - There's exactly one goat for each tag, with every known parent that's drawn for it and no other.
 - Accepted charts never give a goat two fathers or two mothers, make it both a father and a mother,
   or make it its own ancestor. A conflict or a loop is only reported if it's real.
@@ -219,13 +221,13 @@ The proofs are about the charts and the season as the program has read them. **T
 the check fails. It's proved that a plan which passes keeps to the limit, the bucks' numbers and the
 kept pairs, and is the best by the rules above, including the one for ties.
 
-**The rest is only tested.** That includes reading the command line, the charts' lines and the
-season, the warnings, the exit codes, and printing the reports, with their percentages, averages,
+**Reading and printing are only tested.** That covers the command line, the charts' lines, the
+season, the warnings, the exit codes, and the printed reports, with their percentages, averages,
 counts and reasons. So a goat that's misread as a part of a name isn't covered by any proof. It's
-also only tested that good charts and seasons are accepted, that forks show a lost line, that the
-search finds a plan, and that the textbook definition matches a count of all the ways that genes can
-be inherited. The tests use examples, and compare the program with slow models on generated
-families, some with typing slips in their charts.
+also only tested that good charts are accepted, that a season is refused just when it's bad, that
+forks show a lost line, that the search finds a plan, and that the textbook definition matches a
+count of all the ways that genes can be inherited. The tests use examples, and compare the program
+with slow models on generated families, some with typing slips in their charts.
 
 It isn't proved that every run finishes, or that none stops at one of the program's own run-time
 checks. No tested chart makes one fail.
